@@ -1,0 +1,25 @@
+// What the scales and the simulated yard both talk about: ids, weights and averages.
+
+// A scale's radio address, which is 16 bits. A yard numbers its scales from 1.
+pub const max_id = 65_535
+pub type Id = Int where 1 <= it <= max_id
+
+// Weights are whole grams, so a total is exact in whatever order it's added up.
+pub type Kilograms = Decimal(3)
+
+// The upper limit is far beyond any hive, and only keeps a total from overflowing.
+pub type Weight = Kilograms where 0 <= it <= 1_000_000
+
+// Returns the average to the nearest gram.
+pub fn average(weights: [Weight]) -> Kilograms {
+  require weights.size > 0
+  claim 2 * (result.units * weights.size - weights.sum(weight => weight.units)).abs()
+    <= weights.size
+
+  Kilograms.units(weights.sum(weight => weight.units)).div(weights.size, :half_up)
+}
+
+expect average([40, 41, 45]) == 42
+expect average([0, 0.001]) == 0.001
+expect average([0, 0, 0.001]) == 0
+expect average(List<Weight>.filled(max_id, 1_000_000)) == 1_000_000

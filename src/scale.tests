@@ -1,0 +1,65 @@
+fn start(id: Id, neighbors: [Id], weight: Weight, boot: Int = 1, yard_size: Id = 3) -> Scale {
+  Scale.start(Setup { id, yard_size, neighbors: copy neighbors }, boot, weight)
+}
+
+fn Scale.call(edit self, weight: Weight) -> Message {
+  @wake(weight) else panic("it has a neighbor")
+}
+
+// Wakes the caller, and delivers both its call and the reply.
+fn swap_news(edit caller: Scale, weight: Weight, edit neighbor: Scale) {
+  reply = neighbor.receive(caller.call(weight)) else panic("a call gets a reply")
+  expect caller.receive(reply) is none
+}
+
+test "a scale on its own shows its own weight" {
+  var scale = start(1, [], 40)
+  expect scale.average() == 40
+  expect scale.wake(41.5) is none
+  expect scale.average() == 41.5
+}
+
+test "one swap tells both scales, and news is passed on" {
+  var a = start(1, [2], 30), b = start(2, [1, 3], 40), c = start(3, [2], 80)
+  swap_news(edit a, 30, edit b)
+  expect a.average() == 35 and b.average() == 35
+  swap_news(edit c, 80, edit b)
+  swap_news(edit a, 30, edit b)
+  expect a.average() == 50 and b.average() == 50 and c.average() == 50
+}
+
+test "late and repeated messages leave no mark" {
+  var a = start(1, [2], 10), b = start(2, [1], 40)
+  calls = [a.call(10), a.call(20), a.call(30)]
+  _ = b.receive(calls[each(0..3)])
+  _ = b.receive(calls[2])
+  _ = b.receive(calls[each(0..3)])
+  expect b.counted() == Map<Id, Weight>.of_pairs([(1, 30), (2, 40)])
+}
+
+test "a report from after a restart replaces those from before it" {
+  var a = start(1, [2], 10), b = start(2, [1], 40)
+  for _ in 0..100 { swap_news(edit a, 10, edit b) }
+  late = a.call(10)
+  a = start(1, [2], 20, boot: 2)
+  swap_news(edit a, 20, edit b)
+  _ = b.receive(late)
+  expect a.average() == 30 and b.average() == 30
+}
+
+test "each neighbor is offered each page in turn" {
+  var scale = start(1, [2, 3], 40, yard_size: 64), turns = List<(Id, Page)>()
+  for _ in 0..each(0..8) { _ = scale.call(40) }
+  for _ in 0..8 {
+    call = scale.call(40)
+    turns.push((call.to, call.page))
+  }
+
+  expect turns.sorted() == [(2, 0), (2, 1), (2, 2), (2, 3), (3, 0), (3, 1), (3, 2), (3, 3)]
+}
+
+test "the last id is on the last page" {
+  var scale = start(hive.max_id, [1], 40, yard_size: hive.max_id), offered = 0
+  for _ in 0..4096 { offered += scale.call(40).reports.size }
+  expect offered == 1
+}
