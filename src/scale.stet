@@ -3,6 +3,9 @@
 // A scale keeps the newest report that it has heard of each hive, and averages those. Only a hive's
 // own scale makes its reports, and the others pass them on. Nothing is ever added to a running
 // total, so a message can be lost, late or repeated without leaving a mark.
+//
+// A report counts for a limited number of wakes, and only a newer report starts that count again.
+// So a hive whose scale has gone silent drops out everywhere, without anyone announcing it.
 import ./hive { Id, Kilograms, Weight }
 
 // A message carries one page of a scale's table. Page 0 is hives 1 to 16, and so on.
@@ -10,7 +13,10 @@ pub const page_size = 16
 pub type Page = Int where 0 <= it <= hive.max_id / page_size
 
 // What a scale is told when it's installed.
-pub data Setup { id: Id, yard_size: Id, neighbors: List<Id> }
+pub data Setup { id: Id, yard_size: Id, neighbors: List<Id>, silence: Silence }
+
+// How many wakes a report counts for, before the allowance for passing it on.
+pub type Silence = Int where it >= 1
 
 // Orders one scale's reports. The count of boots comes first, so a report from after a restart is
 // newer than all those from before it.
@@ -18,7 +24,18 @@ pub data Stamp { boot: Int, wake: Int }
 
 Stamp is Ordered
 
-pub data Report { id: Id, stamp: Stamp, weight: Weight }
+pub data Report {
+  id: Id,
+  stamp: Stamp,
+  weight: Weight,
+  // How many times it has been sent, on its way here.
+  hops: Int,
+  // How many more wakes it counts for. This is relative, so that scales need no shared clock.
+  life: Int,
+}
+
+// A report as a scale holds it. It counts until the holder reaches the wake `expires`.
+data Entry { stamp: Stamp, weight: Weight, hops: Int, expires: Int }
 
 pub type Kind = call | reply
 pub data Message { kind: Kind, from: Id, to: Id, page: Page, reports: List<Report> }
@@ -27,25 +44,24 @@ pub type Scale {
   setup: Setup,
   // The stamp of this scale's latest report.
   now: Stamp,
-  // The newest report of each hive, including this scale's own.
-  reports: Map<Id, Report>,
+  // The newest report of each hive, including this scale's own. One that has expired is kept, since
+  // its stamp is what tells stale gossip from a real return.
+  entries: Map<Id, Entry>,
 }
-  claim @reports.has(@setup.id)
-  claim every id, report in @reports { report.id == id }
 
 // Starts a scale that knows only its own weight. `boot` has to be higher at each start, so the
 // caller keeps it in flash. Everything else may be lost in a crash.
 pub fn Scale.start(take setup: Setup, boot: Int, weight: Weight) -> Scale {
   now = Stamp { boot, wake: 0 }
-  var reports = Map<Id, Report>()
-  reports[setup.id] = Report { id: setup.id, stamp: now, weight }
-  Scale { setup, now, reports }
+  var entries = Map<Id, Entry>()
+  entries[setup.id] = setup.own_entry(now, weight)
+  Scale { setup, now, entries }
 }
 
 // Records what the hive weighs now, and returns the call to send, unless there's nobody to call.
 pub fn Scale.wake(edit self, weight: Weight) -> Message? {
   @now.wake += 1
-  @reports[@setup.id] = Report { id: @setup.id, stamp: @now, weight }
+  @entries[@setup.id] = @setup.own_entry(@now, weight)
   if @setup.neighbors.is_empty() { return none }
 
   (neighbor, page) = @setup.turn(@now.wake)
@@ -67,7 +83,10 @@ pub fn Scale.receive(edit self, message: Message) -> Message? {
 // Returns the weight of each hive that this scale counts in its average.
 pub fn Scale.counted(self) -> Map<Id, Weight> {
   var weights = Map<Id, Weight>()
-  for id, report in @reports { weights[id] = report.weight }
+  for id, entry in @entries {
+    if entry.expires > @now.wake { weights[id] = entry.weight }
+  }
+
   weights
 }
 
@@ -75,26 +94,50 @@ pub fn Scale.counted(self) -> Map<Id, Weight> {
 pub fn Scale.average(self) -> Kilograms { hive.average(@counted().values()) }
 
 fn Scale.hear(edit self, report: Report) {
-  if @is_news(report) { @reports[report.id] = report }
+  if not @is_news(report) { return }
+  Report { id, stamp, weight, hops, life } = report
+  @entries[id] = Entry { stamp, weight, hops, expires: @now.wake + life }
 }
 
 // A scale takes nobody's word about its own hive.
 fn Scale.is_news(self, report: Report) -> Bool {
   if report.id == @setup.id { return false }
-  held = @reports.get(report.id) else return true
+  held = @entries.get(report.id) else return true
   report.stamp > held.stamp
 }
 
 fn Scale.message(self, kind: Kind, to: Id, page: Page) -> Message {
   var reports = List<Report>()
   for offset in 0..page_size {
-    if Id.of(page * page_size + offset + 1) is some(id) and @reports.get(id) is some(report) {
+    if Id.of(page * page_size + offset + 1) is some(id) and @report_on(id) is some(report) {
       reports.push(report)
     }
   }
 
   Message { kind, from: @setup.id, to, page, reports }
 }
+
+// Returns what this scale would tell a neighbor about a hive, if anything.
+fn Scale.report_on(self, id: Id) -> Report? {
+  Entry { stamp, weight, hops, expires } = try @entries.get(id)
+  if expires <= @now.wake { return none }
+
+  // A scale takes a report only once, so one that has visited the whole yard has nowhere new to go.
+  // Without this limit, scales that restart and forget could pass it round forever.
+  if hops + 1 >= @setup.yard_size { return none }
+
+  Report { id, stamp, weight, hops: hops + 1, life: expires - @now.wake + @setup.allowance() }
+}
+
+fn Setup.own_entry(self, now: Stamp, weight: Weight) -> Entry {
+  Entry { stamp: now, weight, hops: 0, expires: now.wake + @silence }
+}
+
+// The life that a scale adds to each report that it sends. The next report of that hive may have to
+// wait here for a whole round of turns, and that mustn't be mistaken for silence, however long the
+// chain of scales is. One more wake covers the radio, and doubling covers uneven timers and some
+// loss.
+fn Setup.allowance(self) -> Int { 2 * (@neighbors.size * @page_count() + 1) }
 
 fn Setup.page_count(self) -> Int { @yard_size.ceil_div(page_size) }
 

@@ -1,5 +1,5 @@
 fn start(id: Id, neighbors: [Id], weight: Weight, boot: Int = 1, yard_size: Id = 3) -> Scale {
-  Scale.start(Setup { id, yard_size, neighbors: copy neighbors }, boot, weight)
+  Scale.start(Setup { id, yard_size, neighbors: copy neighbors, silence: 10 }, boot, weight)
 }
 
 fn Scale.call(edit self, weight: Weight) -> Message {
@@ -62,4 +62,49 @@ test "the last id is on the last page" {
   var scale = start(hive.max_id, [1], 40, yard_size: hive.max_id), offered = 0
   for _ in 0..4096 { offered += scale.call(40).reports.size }
   expect offered == 1
+}
+
+fn Scale.counts(self, id: Id) -> Bool { @counted().has(id) }
+
+test "a silent scale is dropped after the silence and its allowance, and no sooner" {
+  var a = start(1, [2], 10), b = start(2, [1], 40)
+  swap_news(edit a, 10, edit b)
+  for _ in 0..13 { _ = b.wake(40) }
+  expect b.average() == 25
+  expect b.call(40).reports.map(report => report.id) == [2]
+  expect b.average() == 40
+}
+
+test "stale gossip neither keeps a scale nor brings it back, but a real return does" {
+  var a = start(1, [2], 10), b = start(2, [1], 40)
+  last_words = a.call(10)
+  for wakes in 0..100 {
+    _ = b.receive(last_words)
+    expect b.counts(1) == (wakes < 14)
+    _ = b.wake(40)
+  }
+
+  if each(false, true) { a = start(1, [2], 20, boot: 2) }
+  swap_news(edit a, 20, edit b)
+  expect b.counted() == Map<Id, Weight>.of_pairs([(1, 20), (2, 40)])
+}
+
+test "two scales that keep restarting can't pass a departed one back and forth forever" {
+  var a = start(1, [2], 10), b = start(2, [3], 40), c = start(3, [2], 40)
+  swap_news(edit a, 10, edit b)
+  for boot in 2..4 {
+    c = start(3, [2], 40, boot)
+    swap_news(edit b, 40, edit c)
+    b = start(2, [3], 40, boot)
+    swap_news(edit c, 40, edit b)
+  }
+
+  expect not b.counts(1) and not c.counts(1)
+}
+
+test "a scale takes nobody's word about its own hive" {
+  var scale = start(1, [2], 10)
+  report = Report { id: 1, stamp: Stamp { boot: 9, wake: 9 }, weight: 99, hops: 2, life: 0 }
+  _ = scale.receive(Message { kind: :reply, from: 2, to: 1, page: 0, reports: [report] })
+  expect scale.average() == 10
 }
