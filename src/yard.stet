@@ -1,0 +1,142 @@
+// A simulated bee yard, which runs the scales' rules on the simulated network.
+//
+// All chance comes from one seeded generator, and events at the same second happen in the order
+// that they were scheduled. So the same plan and the same changes always give the same run.
+import random
+import ./hive { Id, Weight }
+import ./layout { Link }
+import ./network { Network, Seconds }
+import ./scale { Message, Scale, Setup, Silence }
+
+// A scale sleeps for about a minute. Its timer is cheap, so no two stay in step.
+pub const wake_interval = 60
+const timer_error = 3
+
+pub type Weights = List<Weight> where 1 <= it.size <= hive.max_id
+
+// How a yard starts out. The first weight is hive 1's.
+pub data Plan { weights: Weights, links: Set<Link>, silence: Silence = 60, seed: u64 = 1 }
+
+// Something that's done to the yard from outside.
+pub type Change =
+  | weigh(Id, Weight)
+  | network(Network)
+  | crash(Id)
+  | restart(Id)     // boots the scale afresh, whether or not it had crashed
+  | carry_away(Id)  // takes it out of everyone's range, though it keeps running
+  | bring_back(Id)
+  | cut(Link)
+  | mend(Link)
+
+// One hive, with the scale under it.
+pub data Stand {
+  setup: Setup,
+  weight: Weight,
+  // The scale's flash, which is all that survives a crash.
+  boots: Int = 0,
+  // This is none while the scale is down.
+  scale: Scale? = none,
+  is_away: Bool = false,
+}
+
+// A timer names the boot that set it, so that it doesn't go off after a restart.
+type Event = timer(Id, boot: Int) | arrival(Message)
+data Scheduled { at: Int, order: Int, event: Event }
+
+pub type Yard {
+  // Seconds since the simulation began.
+  pub readonly now: Int = 0,
+  pub readonly stands: List<Stand>,
+  cut_links: Set<Link> = Set(),
+  network: Network = Network {},
+  rng: random.Rng,
+  agenda: Heap<Scheduled> = Heap(),
+  events_scheduled: Int = 0,
+}
+
+// Returns a yard whose scales have all just been switched on.
+pub fn Yard.new(plan: Plan) -> Yard {
+  yard_size = plan.weights.size
+  var stands = List<Stand>()
+  for index, neighbors in layout.neighbors(plan.links, yard_size) {
+    setup = Setup { id: index + 1, yard_size, neighbors, silence: plan.silence }
+    stands.push(Stand { setup, weight: plan.weights[index] })
+  }
+
+  var yard = Yard { stands, rng: random.new(plan.seed) }
+  for id in 1..=yard_size { yard.boot(id) }
+  yard
+}
+
+pub fn Yard.stand(self, id: Id) -> edit Stand { @stands[id - 1] }
+
+// A change that's already in force, such as a second crash, does nothing.
+pub fn Yard.apply(edit self, change: Change) {
+  match change {
+    :weigh(id, weight) => @stand(id).weight = weight
+    :network(network) => @network = network
+    :crash(id) => @stand(id).scale = none
+    :restart(id) => @boot(id)
+    :carry_away(id) => @stand(id).is_away = true
+    :bring_back(id) => @stand(id).is_away = false
+    :cut(link) => _ = @cut_links.add(link)
+    :mend(link) => _ = @cut_links.swap_remove(link)
+  }
+}
+
+// Lets time pass.
+pub fn Yard.run(edit self, span: Seconds) {
+  end = @now + span
+  while @agenda.peek() is some(next) and next.at <= end {
+    Scheduled { at, event, .. } = @agenda.pop(is_earlier) else panic("it was just seen")
+    @now = at
+    match event {
+      :timer(id, boot) => @wake(id, boot)
+      :arrival(message) => @deliver(message)
+    }
+  }
+
+  @now = end
+}
+
+// Says whether a message between two neighbors has a way through.
+pub fn Yard.is_in_range(self, a: Id, b: Id) -> Bool {
+  link = Link.between(a, b) else panic("no scale is its own neighbor")
+  not (@stand(a).is_away or @stand(b).is_away or @cut_links.has(link))
+}
+
+fn Yard.boot(edit self, id: Id) {
+  edit stand = @stand(id)
+  stand.boots += 1
+  stand.scale = Scale.start(stand.setup, stand.boots, stand.weight)
+  timer = Event.timer(id, stand.boots)
+  @schedule(@rng.between(1, wake_interval), timer)
+}
+
+fn Yard.wake(edit self, id: Id, boot: Int) {
+  edit stand = @stand(id)
+  if boot != stand.boots { return }
+  edit running = stand.scale else return
+  if running.wake(stand.weight) is some(call) { @send(call) }
+  @schedule(wake_interval + @rng.between(-timer_error, timer_error), :timer(id, boot))
+}
+
+// Range is only tested here, so a message can still arrive long after its sender has left.
+fn Yard.send(edit self, message: Message) {
+  if not @is_in_range(message.from, message.to) { return }
+  for delay in @network.carry(edit @rng) { @schedule(delay, :arrival(message)) }
+}
+
+fn Yard.deliver(edit self, message: Message) {
+  edit stand = @stand(message.to)
+  if stand.is_away { return }
+  edit running = stand.scale else return
+  if running.receive(message) is some(reply) { @send(reply) }
+}
+
+fn Yard.schedule(edit self, delay: Seconds, take event: Event) {
+  @agenda.push(Scheduled { at: @now + delay, order: @events_scheduled, event }, is_earlier)
+  @events_scheduled += 1
+}
+
+fn is_earlier(a: Scheduled, b: Scheduled) -> Bool { (a.at, a.order) < (b.at, b.order) }
