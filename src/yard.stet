@@ -12,10 +12,18 @@ import ./scale { Message, Scale, Setup, Silence }
 pub const wake_interval = 60
 const timer_error = 3
 
+pub const default_silence = 60
+pub const default_seed: u64 = 1
+
 pub type Weights = List<Weight> where 1 <= it.size <= hive.max_id
 
 // How a yard starts out. The first weight is hive 1's.
-pub data Plan { weights: Weights, links: Set<Link>, silence: Silence = 60, seed: u64 = 1 }
+pub data Plan {
+  weights: Weights,
+  links: Set<Link>,
+  silence: Silence = default_silence,
+  seed: u64 = default_seed,
+}
 
 // Something that's done to the yard from outside.
 pub type Change =

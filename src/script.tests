@@ -1,0 +1,64 @@
+fn links_of(source: Str) -> Text {
+  "{parse(source).plan.links.map(link => (link.low, link.high)).sorted()}"
+}
+
+fn action_of(line: Str) -> Action { parse("hives 1 2 3\n{line}").steps[0].action }
+
+// Returns what's wrong with a line that follows the setup of a row of three.
+fn problem_with(line: Str) -> Problem? {
+  _ = parse("hives 1 2 3\n{line}") catch mistake {
+    expect mistake.line_number == 2
+    return mistake.problem
+  }
+
+  none
+}
+
+test "a script has setup lines, then steps, and may have comments" {
+  script = parse("# A yard\r\nhives 40 41.5\nhives 0\n\nsilence 2h\nseed 7\n  wait \t 5m  # rest\n")
+  expect script.plan.weights == [40, 41.5, 0]
+  expect script.plan.silence == 120 and script.plan.seed == 7
+  expect script.steps == [Step { text: "wait 5m", action: :wait(300) }]
+}
+
+expect links_of("hives 1 2 3") == "[(1, 2), (2, 3)]"
+expect links_of("hives 1 2 3\nlink 3 1") == "[(1, 3)]"
+
+expect links_of("hives 1 2\nlayout grid 2\nhives 3 4\nlink 1 4\nlink 2 1")
+  == "[(1, 2), (1, 3), (1, 4), (2, 4), (3, 4)]"
+
+expect action_of("settle 1d2h") == :settle(26 * 3600)
+expect action_of("read 3") == :read_scale(3)
+expect action_of("weigh 2 38.125") == :change(:weigh(2, 38.125))
+expect action_of("remove 2") == :change(:carry_away(2))
+expect action_of("mend 3 2") == :change(:mend(Link { low: 2, high: 3 }))
+expect action_of("network perfect") == :change(:network(Network {}))
+
+expect action_of("network delay 90s loss 100% repeat 5%")
+  == :change(:network(Network { loss: 100, repeat: 5, delay: 90 }))
+
+test "each mistake is named" {
+  expect problem_with(each("dance", "crash", "crash 1 2", "hives", "check 1")) == :unknown_command
+  expect problem_with(each("hives -1", "hives 0.0001", "weigh 1 1000000.001")) == :bad_weight
+}
+
+expect problem_with(each("crash 0", "read 4", "link 1 4", "return one")) == :bad_id
+expect problem_with(each("layout", "layout star", "layout grid", "layout grid 0")) == :bad_layout
+expect problem_with("link 2 2") == :own_neighbor
+expect problem_with("cut 1 3") == :not_neighbors
+expect problem_with(each("wait 5", "wait -1s", "wait 1.5s", "settle 137y")) == :bad_time
+expect problem_with(each("silence 0s", "silence 90s")) == :bad_silence
+expect problem_with(each("seed -1", "seed 18446744073709551616")) == :bad_seed
+expect problem_with(each("network", "network loss", "network rain 5%")) == :bad_network
+expect problem_with(each("network loss 101%", "network repeat 0.3")) == :bad_percent
+expect problem_with("hives" + " 1".repeat(65_532)) is none
+expect problem_with("hives" + " 1".repeat(65_533)) == :too_many_hives
+
+expect parse(each("", "show", "seed 1")) fails Mistake { line_number: 1, problem: :no_hives }
+expect parse("hives 1\nshow\nhives 2") fails Mistake { line_number: 3, problem: :late_setup }
+
+test "damaged text is read or refused, and never panics" (position: u16, inserted: Text) {
+  whole = "hives 1 2.5 3\nlayout grid 2\nsilence 1h\nnetwork loss 5% delay 2m\ncut 1 2\nwait 1h"
+  at = Int(position) % whole.size
+  _ = parse("{whole[..at]}{inserted}{whole[at + 1..]}") catch _ { return }
+}
