@@ -1,0 +1,101 @@
+// These tests run the real main on a simulated machine.
+import server/scenarios { CommandResult, run_command }
+
+const season: [u8] = embed "../examples/season.yard"
+
+fn with_tool(scene: fn()) {
+  scenarios.run(main, autostart: false, files: [("season", season)], scene)
+}
+
+test "a yard settles, splits and is read" with scenarios {
+  input = """
+    hives 30 40 80 50
+    wait 1h
+    check
+    crash 2
+    wait 2h
+    check
+    read 2
+    read 3
+    """
+  stdout = """
+      1:00:00  settled: 50.000 kg on scales 1-4
+      1:00:00  crash 2
+      3:00:00  settled: 30.000 kg on scale 1; 65.000 kg on scales 3-4
+      3:00:00  scale 2 is down
+      3:00:00  scale 3 shows 65.000 kg, over 2 hives
+
+    """
+  with_tool(() => {
+    expect run_command("run", input: input) == CommandResult { stdout }
+  })
+}
+
+test "a failed check says what's wrong, and the script goes on" with scenarios {
+  input = """
+    hives 30 40 80 50
+    crash 1
+    wait 1h
+    network loss 100%
+    restart 1
+    weigh 2 10
+    remove 4
+    settle 5m
+    read 1
+    """
+  stdout = """
+      0:00:00  crash 1
+      1:00:00  network loss 100%
+      1:00:00  restart 1
+      1:00:00  weigh 2 10
+      1:00:00  remove 4
+      1:05:00  NOT SETTLED after 0:05:00:
+               scale  hive kg   shows   truth  state
+                   1   30.000  30.000  40.000  misses 2-3
+                   2   10.000  46.667  40.000  misses 1; still counts 4
+                   3   80.000  56.667  40.000  misses 1; still counts 4; has an old weight for 2
+                   4   50.000  56.667  50.000  away, still counts 2-3
+      1:05:00  scale 1 shows 30.000 kg, over 1 hive
+
+    """
+  with_tool(() => {
+    expect run_command("run", input: input) == CommandResult { exit_code: 1, stdout }
+  })
+}
+
+test "a yard whose scales are all down has nothing to get wrong" with scenarios {
+  stdout = """
+      0:00:00  crash 1
+      0:00:00  settled: every scale is down
+      0:00:00  the yard:
+               scale  hive kg  shows  truth  state
+                   1   30.000      -      -  down
+
+    """
+  with_tool(() => {
+    expect run_command("run", input: "hives 30\ncrash 1\ncheck\nshow") == CommandResult { stdout }
+  })
+}
+
+test "a script and a seed decide the whole run" with scenarios {
+  with_tool(() => {
+    first = run_command("run season")
+    expect first.exit_code == 0
+    expect run_command("run season") == first
+    expect run_command("run season --seed 7") == first
+    expect run_command("run season --seed 8") != first
+  })
+}
+
+test "a script that can't be read is refused before any of it runs" with scenarios {
+  with_tool(() => {
+    expect run_command("run x")
+      == CommandResult { exit_code: 2, stderr: "apiary: \"x\": no such file or folder\n" }
+    expect run_command("run", input: "hives 1\nshow\ncrash 2")
+      == CommandResult { exit_code: 2, stderr: "apiary: line 3: no scale has that number\n" }
+    scenarios.write_file("binary", [0xff])
+    expect run_command("run binary")
+      == CommandResult { exit_code: 2, stderr: "apiary: the script isn't UTF-8\n" }
+    expect run_command("run season --seed -1").exit_code == 2
+  })
+}

@@ -1,0 +1,51 @@
+// Carries out a script's steps, and prints a log of them.
+import ./describe
+import ./network { Seconds }
+import ./script { Script }
+import ./truth
+import ./yard { Yard }
+
+// Returns whether every `settle` and `check` found the scales right. One that doesn't is reported,
+// and the script goes on.
+pub fn play(script: Script) -> Bool {
+  var yard = Yard(script.plan), all_passed = true
+  for step in script.steps {
+    match step.action {
+      :change(change) => {
+        yard.apply(change)
+        log(yard.now, step.text)
+      }
+      :wait(span) => yard.run(span)
+      :settle(limit) => if not settle(edit yard, limit) { all_passed = false }
+      :check => if not settle(edit yard, 0) { all_passed = false }
+      :read_scale(id) => log(yard.now, describe.display(yard, id))
+      :show => show(yard, "the yard:")
+    }
+  }
+
+  all_passed
+}
+
+fn settle(edit yard: Yard, limit: Seconds) -> Bool {
+  began = yard.now
+  is_settled = truth.settle(edit yard, limit)
+  taken = if yard.now == began { "" } else { " after {describe.clock(yard.now - began)}" }
+  if is_settled {
+    log(yard.now, "settled{taken}: {describe.agreement(yard)}")
+  } else {
+    show(yard, "NOT SETTLED{taken}:")
+  }
+
+  is_settled
+}
+
+const clock_width = 9
+
+fn log(now: Int, text: Str) {
+  Console.print("{describe.clock(now).pad_start(clock_width)}  {text}")
+}
+
+fn show(yard: Yard, title: Str) {
+  log(yard.now, title)
+  for line in describe.survey(yard).lines() { Console.print("{" ".repeat(clock_width)}  {line}") }
+}
