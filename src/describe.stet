@@ -1,9 +1,9 @@
 // Puts the state of a yard into words.
 import unicode
 import ./hive { Id }
-import ./scale { Scale }
+import ./scale { Message, Scale }
 import ./truth { Group }
-import ./yard { Yard }
+import ./yard { Fate, Yard }
 
 // Writes seconds as hours, minutes and seconds, such as 26:05:00.
 pub fn clock(seconds: Int) -> Text {
@@ -46,6 +46,19 @@ pub fn survey(yard: Yard) -> Text {
 
   rows.insert(0, ["scale", "hive kg", "shows", "truth", "state"])
   unicode.format_table(rows, [:right, :right, :right, :right])
+}
+
+// Says who sent a message, which hives it reports on, and what became of it.
+pub fn transmission(message: Message, fate: Fate) -> Text {
+  ids = message.reports.map(report => report.id)
+  contents = if ids.is_empty() { "no reports" } else { "reports on {ranges(ids)}" }
+  outcome: Text = match fate {
+    :out_of_range => "out of range"
+    :carried([]) => "lost"
+    :carried(delays) => "takes {delays.map(delay => "{delay}s").join(" and ")}"
+  }
+
+  "{message.kind.name} from {message.from} to {message.to}, {contents}: {outcome}"
 }
 
 fn verdict(scale: Scale, group: Group) -> Text {

@@ -11,7 +11,8 @@ type Command =
   | run(file: cli.File?, Run)  // play a script, from a file or standard input
 
 data Run {
-  seed: u64?,  // use this seed in place of the script's
+  seed: u64?,   // use this seed in place of the script's
+  trace: Bool,  // log every message
 }
 
 Apiary is cli.Cli { command as "COMMAND" }
@@ -25,7 +26,8 @@ fn run(file: cli.File?, options: Run) -> u8 {
   }
 
   if options.seed is some(seed) { parsed.plan.seed = seed }
-  if play.play(parsed) { 0 } else { 1 }
+  all_passed = if options.trace { play.play_traced(parsed) } else { play.play(parsed) }
+  if all_passed { 0 } else { 1 }
 }
 
 fn main() -> u8 {

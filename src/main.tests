@@ -99,3 +99,14 @@ test "a script that can't be read is refused before any of it runs" with scenari
     expect run_command("run season --seed -1").exit_code == 2
   })
 }
+
+test "a trace shows each message's fate, and changes nothing else" with scenarios {
+  with_tool(() => {
+    traced = run_command("run season --trace").stdout.lines().map(line => Text(line))
+    expect traced.filter(line => not line.contains(" from "))
+      == run_command("run season").stdout.lines().map(line => Text(line))
+    expect traced.any(line => line.ends_with("call from 1 to 2, reports on 1-12: lost"))
+    expect traced.any(line => line.ends_with("call from 11 to 12, reports on 11: out of range"))
+    expect traced.any(line => line.contains("reply from 2 to 1") and line.contains("s and "))
+  })
+}

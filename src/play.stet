@@ -1,9 +1,10 @@
 // Carries out a script's steps, and prints a log of them.
 import ./describe
 import ./network { Seconds }
+import ./scale { Message }
 import ./script { Script }
 import ./truth
-import ./yard { Yard }
+import ./yard { Fate, Listener, Yard }
 
 // Returns whether every `settle` and `check` found the scales right. One that doesn't is reported,
 // and the script goes on.
@@ -24,6 +25,19 @@ pub fn play(script: Script) -> Bool {
   }
 
   all_passed
+}
+
+// Does the same, and logs each message too.
+pub fn play_traced(script: Script) -> Bool {
+  with Listener = Tracer {} { play(script) }
+}
+
+type Tracer {}
+
+Tracer is Listener {
+  fn overhear(self, now: Int, message: Message, fate: Fate) {
+    log(now, "  {describe.transmission(message, fate)}")
+  }
 }
 
 fn settle(edit yard: Yard, limit: Seconds) -> Bool {

@@ -36,6 +36,22 @@ pub type Change =
   | cut(Link)
   | mend(Link)
 
+// What the network does with a message. `carried` has the delay of each copy that isn't lost.
+pub type Fate = out_of_range | carried(List<Seconds>)
+
+// Overhears each message as it's sent. It has no effect on the run.
+pub port Listener {
+  overhear(now: Int, message: Message, fate: Fate)
+}
+
+type Nobody {}
+
+Nobody is Listener {
+  fn overhear(self, _now: Int, _message: Message, _fate: Fate) {}
+}
+
+default Listener = Nobody {}
+
 // One hive, with the scale under it.
 pub data Stand {
   setup: Setup,
@@ -131,8 +147,11 @@ fn Yard.wake(edit self, id: Id, boot: Int) {
 
 // Range is only tested here, so a message can still arrive long after its sender has left.
 fn Yard.send(edit self, message: Message) {
-  if not @is_in_range(message.from, message.to) { return }
-  for delay in @network.carry(edit @rng) { @schedule(delay, :arrival(message)) }
+  is_in_range = @is_in_range(message.from, message.to)
+  fate: Fate = if is_in_range { :carried(@network.carry(edit @rng)) } else { :out_of_range }
+  Listener.overhear(@now, message, fate)
+  :carried(delays) = fate else return
+  for delay in delays { @schedule(delay, :arrival(message)) }
 }
 
 fn Yard.deliver(edit self, message: Message) {
