@@ -13,10 +13,15 @@ pub type Weight = Kilograms where 0 <= it <= 1_000_000
 // Returns the average to the nearest gram.
 pub fn average(weights: [Weight]) -> Kilograms {
   require weights.size > 0
-  claim 2 * (result.units * weights.size - weights.sum(weight => weight.units)).abs()
-    <= weights.size
+  claim is_average(result, weights)
 
   Kilograms.units(weights.sum(weight => weight.units)).div(weights.size, :half_up)
+}
+
+// The answer is within half a gram of the total divided by the count.
+pub spec fn is_average(answer: Kilograms, weights: [Weight]) -> Bool {
+  error = answer.units * weights.size - weights.sum(weight => weight.units)
+  weights.size > 0 and -weights.size <= 2 * error <= weights.size
 }
 
 expect average([40, 41, 45]) == 42

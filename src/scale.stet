@@ -6,6 +6,8 @@
 //
 // A report counts for a limited number of wakes, and only a newer report starts that count again.
 // So a hive whose scale has gone silent drops out everywhere, without anyone announcing it.
+part scale_claims
+
 import ./hive { Id, Kilograms, Weight }
 
 // A message carries one page of a scale's table. Page 0 is hives 1 to 16, and so on.
@@ -48,10 +50,18 @@ pub type Scale {
   // its stamp is what tells stale gossip from a real return.
   entries: Map<Id, Entry>,
 }
+  // A scale always counts its own hive, so it always has an average to show.
+  claim @entries.get(@setup.id) is some(own) and own.stamp == @now and own.expires > @now.wake
 
 // Starts a scale that knows only its own weight. `boot` has to be higher at each start, so the
 // caller keeps it in flash. Everything else may be lost in a crash.
 pub fn Scale.start(take setup: Setup, boot: Int, weight: Weight) -> Scale {
+  claim every id: Id {
+    result.weight_of(id) == if id == old setup.id { some(weight) } else { none }
+  }
+
+  claim result.now == Stamp { boot, wake: 0 }
+
   now = Stamp { boot, wake: 0 }
   var entries = Map<Id, Entry>()
   entries[setup.id] = setup.own_entry(now, weight)
@@ -60,6 +70,17 @@ pub fn Scale.start(take setup: Setup, boot: Int, weight: Weight) -> Scale {
 
 // Records what the hive weighs now, and returns the call to send, unless there's nobody to call.
 pub fn Scale.wake(edit self, weight: Weight) -> Message? {
+  claim @now.boot == old @now.boot and @now.wake == old @now.wake + 1
+  claim @weight_of(@setup.id) == weight and @setup == old @setup
+  claim every id: Id {
+    id == @setup.id or @entries.get(id) == (old @entries).get(id)
+  }
+
+  claim match result {
+    some(call) => call.kind == :call and @setup.neighbors.has(call.to) and @is_honest(call)
+    none => @setup.neighbors.is_empty()
+  }
+
   @now.wake += 1
   @entries[@setup.id] = @setup.own_entry(@now, weight)
   if @setup.neighbors.is_empty() { return none }
@@ -70,18 +91,40 @@ pub fn Scale.wake(edit self, weight: Weight) -> Message? {
 
 // Keeps whatever is news in a message. Returns the reply to send, if the message is a call.
 pub fn Scale.receive(edit self, message: Message) -> Message? {
+  claim @now == old @now and @setup == old @setup
+
+  // No news is missed, and an entry changes only by taking a newer report of the same hive.
+  claim every report in message.reports { report.id == @setup.id or @has_seen(report) }
+  claim every id: Id { @is_updated_from(old self, id, message.reports) }
+  claim match result {
+    some(reply) => message.kind == :call
+      and reply.kind == :reply
+      and reply.to == message.from
+      and reply.page == message.page
+      and (old self).is_honest(reply)
+    none => message.kind == :reply
+  }
+
   reply: Message? = match message.kind {
     :call => @message(:reply, message.from, message.page)
     :reply => none
   }
 
-  for report in message.reports { @hear(report) }
+  for at, report in message.reports {
+    invariant @now == old @now and @setup == old @setup
+    invariant every heard in message.reports[..at] { heard.id == @setup.id or @has_seen(heard) }
+    invariant every id: Id { @is_updated_from(old self, id, message.reports) }
+
+    @hear(report)
+  }
 
   reply
 }
 
 // Returns the weight of each hive that this scale counts in its average.
 pub fn Scale.counted(self) -> Map<Id, Weight> {
+  claim every id: Id { result.get(id) == @weight_of(id) }
+
   var weights = Map<Id, Weight>()
   for id, entry in @entries {
     if entry.expires > @now.wake { weights[id] = entry.weight }
@@ -91,7 +134,11 @@ pub fn Scale.counted(self) -> Map<Id, Weight> {
 }
 
 // Returns what the beekeeper reads on this scale.
-pub fn Scale.average(self) -> Kilograms { hive.average(@counted().values()) }
+pub fn Scale.average(self) -> Kilograms {
+  claim hive.is_average(result, @counted().values())
+
+  hive.average(@counted().values())
+}
 
 fn Scale.hear(edit self, report: Report) {
   if not @is_news(report) { return }
@@ -107,8 +154,12 @@ fn Scale.is_news(self, report: Report) -> Bool {
 }
 
 fn Scale.message(self, kind: Kind, to: Id, page: Page) -> Message {
+  claim result.kind == kind and result.to == to and result.page == page and @is_honest(result)
+
   var reports = List<Report>()
   for offset in 0..page_size {
+    invariant reports.size <= offset and every report in reports { @may_pass_on(report) }
+
     if Id.of(page * page_size + offset + 1) is some(id) and @report_on(id) is some(report) {
       reports.push(report)
     }

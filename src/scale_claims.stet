@@ -1,0 +1,111 @@
+// The terms that the scale's claims use, and the harms that its rules are proved to prevent.
+// The program calls none of this.
+part of scale
+
+// The weight that a hive counts for in this scale's average, if it counts at all.
+spec fn Scale.weight_of(self, id: Id) -> Weight? {
+  if @entries.get(id) is some(entry) and entry.expires > @now.wake { entry.weight } else { none }
+}
+
+spec fn Scale.has_seen(self, report: Report) -> Bool {
+  @entries.get(report.id) is some(entry) and entry.stamp >= report.stamp
+}
+
+spec fn Scale.is_updated_from(self, before: Scale, id: Id, reports: [Report]) -> Bool {
+  @entries.get(id) == before.entries.get(id)
+    or id != @setup.id and any report in reports {
+      report.id == id and not before.has_seen(report) and @holds(report)
+    }
+}
+
+spec fn Scale.holds(self, report: Report) -> Bool {
+  @entries.get(report.id) is some(entry)
+    and entry.stamp == report.stamp
+    and entry.weight == report.weight
+    and entry.hops == report.hops
+    and entry.expires == @now.wake + report.life
+}
+
+// A message is short, and has only reports that its sender may pass on.
+spec fn Scale.is_honest(self, message: Message) -> Bool {
+  message.from == @setup.id
+    and message.reports.size <= 16
+    and every report in message.reports { @may_pass_on(report) }
+}
+
+// The sender still counts the report, and hasn't changed its stamp or its weight. Each sending uses
+// up one of a limited number of hops.
+spec fn Scale.may_pass_on(self, report: Report) -> Bool {
+  @weight_of(report.id) == report.weight
+    and @entries.get(report.id) is some(entry)
+    and report.stamp == entry.stamp
+    and entry.hops < report.hops < @setup.yard_size
+}
+
+// Anything that can happen to a scale while it keeps running.
+pub type Event = wake(Weight) | receive(Message)
+
+fn Scale.undergo(edit self, event: Event) {
+  _ = match event {
+    :wake(weight) => @wake(weight)
+    :receive(message) => @receive(message)
+  }
+}
+
+// Whatever has happened since a message first arrived, another copy of it changes no weight.
+pub fn repeats_are_harmless(take scale: Scale, message: Message, meanwhile: [Event]) -> Bool {
+  claim result
+
+  _ = scale.receive(message)
+  for event in meanwhile {
+    invariant every report in message.reports {
+      report.id == scale.setup.id or scale.has_seen(report)
+    }
+
+    scale.undergo(event)
+  }
+
+  before = scale.counted()
+  _ = scale.receive(message)
+  scale.counted() == before
+}
+
+// With nothing but stale gossip about a hive, it drops out when its report's life ends, and stays
+// out. Returns whether it's still counted after the events.
+pub fn outlasts_stale_gossip(take scale: Scale, id: Id, events: [Event]) -> Bool {
+  proved require id != scale.setup.id and scale.entries.has(id)
+  proved require every event in events { scale.is_stale_for(id, event) }
+  claim result == (events.count(event => event is :wake(_)) < (old scale).life_left(id))
+
+  for at, event in events {
+    invariant scale.setup == (old scale).setup
+      and scale.entries.get(id) == (old scale).entries.get(id)
+    invariant scale.now.wake == (old scale).now.wake + events[..at].count(past => past is :wake(_))
+
+    scale.undergo(event)
+  }
+
+  scale.counted().has(id)
+}
+
+// A fresh report gets its hive counted at the new weight, whether or not it had been dropped.
+pub fn returns_are_counted(take scale: Scale, message: Message, fresh: Report) -> Bool {
+  proved require fresh.id != scale.setup.id and fresh.life > 0 and not scale.has_seen(fresh)
+  proved require message.reports.has(fresh)
+  proved require every report in message.reports { report.id != fresh.id or report == fresh }
+  claim result
+
+  _ = scale.receive(message)
+  scale.counted().get(fresh.id) == fresh.weight
+}
+
+spec fn Scale.is_stale_for(self, id: Id, event: Event) -> Bool {
+  match event {
+    :wake(_) => true
+    :receive(message) => every report in message.reports { report.id != id or @has_seen(report) }
+  }
+}
+
+spec fn Scale.life_left(self, id: Id) -> Int {
+  if @entries.get(id) is some(entry) { entry.expires - @now.wake } else { 0 }
+}
