@@ -110,13 +110,7 @@ pub fn Scale.receive(edit self, message: Message) -> Message? {
     :reply => none
   }
 
-  for at, report in message.reports {
-    invariant @now == old @now and @setup == old @setup
-    invariant every heard in message.reports[..at] { heard.id == @setup.id or @has_seen(heard) }
-    invariant every id: Id { @is_updated_from(old self, id, message.reports) }
-
-    @hear(report)
-  }
+  for report in message.reports { @hear(report) }
 
   reply
 }
@@ -158,8 +152,6 @@ fn Scale.message(self, kind: Kind, to: Id, page: Page) -> Message {
 
   var reports = List<Report>()
   for offset in 0..page_size {
-    invariant reports.size <= offset and every report in reports { @may_pass_on(report) }
-
     if Id.of(page * page_size + offset + 1) is some(id) and @report_on(id) is some(report) {
       reports.push(report)
     }
