@@ -110,3 +110,12 @@ test "a trace shows each message's fate, and changes nothing else" with scenario
     expect traced.any(line => line.contains("reply from 2 to 1") and line.contains("s and "))
   })
 }
+
+test "an invented storm is the same each time, and the yard settles after it" with scenarios {
+  command = "storm --scales {each(1, 2, 17, 40)} --seed {each(1, 2)}"
+  with_tool(() => {
+    invented = run_command(command)
+    expect invented.exit_code == 0 and run_command(command) == invented
+    expect run_command("run", input: invented.stdout).exit_code == 0
+  })
+}
