@@ -7,6 +7,9 @@
   can tell a dead scale from one that was carried away.
 - **May a scale remember anything across a crash?** Taken here as one number in flash, the count of
   its boots, which it saves before it says anything. A scale whose flash is wiped needs a new id.
+- **Can the network repeat one message forever?** Taken here as no, though it may delay one for any
+  time. With no shared clock, a scale that has just restarted can't tell an old message from a new
+  one, so it may count a departed hive for one more report's life.
 
 ## Rules that must always hold
 1. Once the weights hold steady and messages get through, every scale shows the true average of the
@@ -19,3 +22,22 @@
 5. A scale that restarts or comes back is counted again, at the weight that it has now.
 6. A scale calls one neighbor when it wakes, and its messages stay short however large the yard is.
 7. The same script and seed always give the same run.
+
+## Other rules that a user would notice
+- The network never damages or forges a message.
+- A scale's id, its neighbors and the size of the yard are fixed when it's installed. To have one
+  join later, `crash` it at the start and `restart` it then. One that returns goes to its old place.
+- Ids go up to 65,535, weights from 0 to 1,000,000 kg, and one time in a script to 136 years.
+- An average that falls on half a gram is rounded up.
+- A scale that has just booted, or is out of range, shows the average of what it knows, which may be
+  only its own hive.
+- A scale notices a new weight at its next wake. Wakes are 57 to 63 seconds apart, and it hears and
+  answers calls between them.
+- A working scale can drop out for a while if loss is heavy, or if a broken link sends its news a
+  much longer way round. It's counted again when the news arrives. So `settle`, which stops at the
+  first minute when all are right, doesn't promise that they stay so. `wait` and `check` test that.
+- A message that's on its way still arrives if its sender crashes or leaves, or its link is cut. It's
+  lost if its receiver is down or away when it arrives, which `--trace` doesn't show.
+- A step that's already in force, such as a second `crash`, does nothing. `restart` always reboots.
+- A script with a mistake is refused before any of it runs. A failed `settle` or `check` prints the
+  table of scales, and the script goes on.
