@@ -67,7 +67,8 @@ These are proved of one scale, for any messages and in any order:
 - Until it restarts, another copy of a message changes no weight, whatever happened in between.
 - Until it restarts, stale gossip can't keep a hive in its average past the report's life, or bring
   the hive back.
-- A fresh report with life left gets its hive counted, at the new weight.
+- A fresh report with life left gets its hive counted at the new weight, if the message has no other
+  report of that hive.
 - What it shows is the average, to the nearest gram, of one weight for each hive that it counts.
 - It sends at most 16 reports in a message, only of hives that it still counts, with their stamps
   and weights unchanged. Each has used one more hop, and fewer than the yard has scales.

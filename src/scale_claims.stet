@@ -39,7 +39,8 @@ spec fn Scale.may_pass_on(self, report: Report) -> Bool {
   @weight_of(report.id) == report.weight
     and @entries.get(report.id) is some(entry)
     and report.stamp == entry.stamp
-    and entry.hops < report.hops < @setup.yard_size
+    and report.hops == entry.hops + 1
+    and report.hops < @setup.yard_size
 }
 
 // Anything that can happen to a scale while it keeps running.
