@@ -52,6 +52,9 @@ pub type Scale {
 }
   // A scale always counts its own hive, so it always has an average to show.
   claim @entries.get(@setup.id) is some(own) and own.stamp == @now and own.expires > @now.wake
+  // Its own report starts out with all of its hops, and the silence for its life.
+  claim @entries.get(@setup.id) is some(own) and own.hops == 0
+  claim @life_left(@setup.id) == @setup.silence
 
 // Starts a scale that knows only its own weight. `boot` has to be higher at each start, so the
 // caller keeps it in flash. Everything else may be lost in a crash.
@@ -60,7 +63,10 @@ pub fn Scale.start(take setup: Setup, boot: Int, weight: Weight) -> Scale {
     result.weight_of(id) == if id == old setup.id { some(weight) } else { none }
   }
 
-  claim result.now == Stamp { boot, wake: 0 }
+  claim result.now == Stamp { boot, wake: 0 } and result.setup == old setup
+
+  // It holds no expired report either, which could make it refuse news.
+  claim every id: Id { result.entries.has(id) == (id == old setup.id) }
 
   now = Stamp { boot, wake: 0 }
   var entries = Map<Id, Entry>()
@@ -152,6 +158,12 @@ fn Scale.message(self, kind: Kind, to: Id, page: Page) -> Message {
 
   var reports = List<Report>()
   for offset in 0..page_size {
+    invariant every id: Id {
+      if page * page_size < id <= page * page_size + offset and @has_news_of(id) {
+        any report in reports { report.id == id }
+      }
+    }
+
     if Id.of(page * page_size + offset + 1) is some(id) and @report_on(id) is some(report) {
       reports.push(report)
     }

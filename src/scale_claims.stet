@@ -26,22 +26,39 @@ spec fn Scale.holds(self, report: Report) -> Bool {
     and entry.expires == @now.wake + report.life
 }
 
-// A message is short, and has only reports that its sender may pass on.
+// A message is short, and reports on exactly the hives of its page that the sender has news of.
 spec fn Scale.is_honest(self, message: Message) -> Bool {
-  message.from == @setup.id
-    and message.reports.size <= 16
-    and every report in message.reports { @may_pass_on(report) }
+  Message { from, page, reports, .. } = message
+  from == @setup.id
+    and reports.size <= 16
+    and every report in reports { page_of(report.id) == page and @may_pass_on(report) }
+    and every id: Id {
+      if page_of(id) == page and @has_news_of(id) {
+        any report in reports { report.id == id }
+      }
+    }
 }
 
-// The sender still counts the report, and hasn't changed its stamp or its weight. Each sending uses
-// up one of a limited number of hops.
+spec fn page_of(id: Id) -> Int { (id - 1) / 16 }
+
+// The scale counts the hive, and its report has a hop left.
+spec fn Scale.has_news_of(self, id: Id) -> Bool {
+  @entries.get(id) is some(entry) and @life_left(id) > 0 and entry.hops + 1 < @setup.yard_size
+}
+
+// The sender hasn't changed the report's stamp or its weight. Each sending uses up one hop, and
+// adds the allowance that README.md gives to the life that was left.
 spec fn Scale.may_pass_on(self, report: Report) -> Bool {
-  @weight_of(report.id) == report.weight
+  @has_news_of(report.id)
     and @entries.get(report.id) is some(entry)
     and report.stamp == entry.stamp
+    and report.weight == entry.weight
     and report.hops == entry.hops + 1
-    and report.hops < @setup.yard_size
+    and report.life == @life_left(report.id) + 2 * (@setup.round() + 1)
 }
+
+// How many wakes it takes to call each neighbor about each page.
+spec fn Setup.round(self) -> Int { @neighbors.size * (page_of(@yard_size) + 1) }
 
 // Anything that can happen to a scale while it keeps running.
 pub type Event = wake(Weight) | receive(Message)
