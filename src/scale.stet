@@ -55,6 +55,7 @@ pub type Scale {
   // Its own report starts out with all of its hops, and the silence for its life.
   claim @entries.get(@setup.id) is some(own) and own.hops == 0
   claim @life_left(@setup.id) == @setup.silence
+  claim @now.wake >= 0
 
 // Starts a scale that knows only its own weight. `boot` has to be higher at each start, so the
 // caller keeps it in flash. Everything else may be lost in a crash.
@@ -83,7 +84,10 @@ pub fn Scale.wake(edit self, weight: Weight) -> Message? {
   }
 
   claim match result {
-    some(call) => call.kind == :call and @setup.neighbors.has(call.to) and @is_honest(call)
+    some(call) => call.kind == :call
+      and @setup.neighbors.has(call.to)
+      and @setup.is_turn_of(@now.wake, call.to, call.page)
+      and @is_honest(call)
     none => @setup.neighbors.is_empty()
   }
 

@@ -58,13 +58,34 @@ spec fn Scale.may_pass_on(self, report: Report) -> Bool {
 }
 
 // How many wakes it takes to call each neighbor about each page.
-spec fn Setup.round(self) -> Int { @neighbors.size * (page_of(@yard_size) + 1) }
+spec fn Setup.round(self) -> Int { @neighbors.size * @pages() }
+
+spec fn Setup.pages(self) -> Int { page_of(@yard_size) + 1 }
+
+spec fn Setup.is_turn_of(self, wake: Int, neighbor: Id, page: Int) -> Bool {
+  @neighbors.size > 0
+    and wake >= 0
+    and neighbor == @neighbors[wake % @neighbors.size]
+    and page == wake / @neighbors.size % @pages()
+}
+
+// The first wake after `wake` at which this page goes to the neighbor in this position.
+spec fn Setup.next_turn(self, wake: Int, position: Int, page: Int) -> Int {
+  require wake >= 0, 0 <= position < @neighbors.size, 0 <= page < @pages()
+  claim wake < result <= wake + @round()
+  claim @is_turn_of(result, @neighbors[position], page)
+
+  place = page * @neighbors.size + position
+  rounds = wake / @round() + if place > wake % @round() { 0 } else { 1 }
+  rounds * @round() + place
+}
 
 // Anything that can happen to a scale while it keeps running.
 pub type Event = wake(Weight) | receive(Message)
 
-fn Scale.undergo(edit self, event: Event) {
-  _ = match event {
+// Returns what the scale sends.
+fn Scale.undergo(edit self, event: Event) -> Message? {
+  match event {
     :wake(weight) => @wake(weight)
     :receive(message) => @receive(message)
   }
@@ -80,7 +101,7 @@ pub fn repeats_are_harmless(take scale: Scale, message: Message, meanwhile: [Eve
       report.id == scale.setup.id or scale.has_seen(report)
     }
 
-    scale.undergo(event)
+    _ = scale.undergo(event)
   }
 
   before = scale.counted()
@@ -100,7 +121,7 @@ pub fn outlasts_stale_gossip(take scale: Scale, id: Id, events: [Event]) -> Bool
       and scale.entries.get(id) == (old scale).entries.get(id)
     invariant scale.now.wake == (old scale).now.wake + events[..at].count(past => past is :wake(_))
 
-    scale.undergo(event)
+    _ = scale.undergo(event)
   }
 
   scale.counted().has(id)
@@ -115,6 +136,44 @@ pub fn returns_are_counted(take scale: Scale, message: Message, fresh: Report) -
 
   _ = scale.receive(message)
   scale.counted().get(fresh.id) == fresh.weight
+}
+
+// News never gets stuck in a scale. Within one round of wakes, whatever it hears meanwhile, it
+// calls each neighbor with a hive's report or a newer one, if those have the life and the hops for
+// that.
+pub fn news_is_passed_on(take scale: Scale, id: Id, position: Size, events: [Event]) -> Bool {
+  proved require id <= scale.setup.yard_size and position < scale.setup.neighbors.size
+  proved require scale.has_news_of(id)
+  proved require id == scale.setup.id or scale.life_left(id) > scale.setup.round()
+  proved require every event in events { scale.brings_only_lasting_news(id, event) }
+  proved require events.count(event => event is :wake(_)) >= scale.setup.round()
+  claim result
+
+  neighbor = scale.setup.neighbors[position]
+  stamp = scale.entries[id].stamp
+  spec turn = scale.setup.next_turn(scale.now.wake, position, page_of(id))
+  for at, event in events {
+    invariant scale.setup == (old scale).setup and scale.now.wake < turn
+    invariant scale.now.wake == (old scale).now.wake + events[..at].count(past => past is :wake(_))
+    invariant scale.has_news_of(id) and scale.entries[id].stamp >= stamp
+    invariant id == scale.setup.id or scale.entries[id].expires > turn
+
+    if scale.undergo(event) is some(sent) and sent.kind == :call and sent.to == neighbor {
+      if sent.reports.any(report => report.id == id and report.stamp >= stamp) { return true }
+    }
+  }
+
+  false
+}
+
+// Any newer report of the hive can wait here for a round, and has a hop left.
+spec fn Scale.brings_only_lasting_news(self, id: Id, event: Event) -> Bool {
+  :receive(message) = event else return true
+  every report in message.reports {
+    report.id != id
+      or @has_seen(report)
+      or report.life > @setup.round() and report.hops + 1 < @setup.yard_size
+  }
 }
 
 spec fn Scale.is_stale_for(self, id: Id, event: Event) -> Bool {
