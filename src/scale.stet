@@ -6,7 +6,7 @@
 //
 // A report counts for a limited number of wakes, and only a newer report starts that count again.
 // So a hive whose scale has gone silent drops out everywhere, without anyone announcing it.
-part scale_claims
+part scale_claims, scale_departure
 
 import ./hive { Id, Kilograms, Weight }
 

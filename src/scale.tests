@@ -108,3 +108,29 @@ test "a scale takes nobody's word about its own hive" {
   _ = scale.receive(Message { kind: :reply, from: 2, to: 1, page: 0, reports: [report] })
   expect scale.average() == 10
 }
+
+// A World that delivered nothing would keep its claims too. This one's limit is 1045 seconds.
+test "a departed hive can be counted until a wake before the proved limit" {
+  cut_off = Set<Id>.of([1])
+  var world = World(Departure {
+    yard_size: 2,
+    silence: 10,
+    longest_round: 1,
+    longest_delay: 100,
+    cut_off,
+    at: 0,
+  })
+
+  world.boot(Setup { id: 1, yard_size: 2, neighbors: [2], silence: 10 }, 1, 30)
+  world.wake(1, 30)
+  world.wait(100)
+  world.boot(Setup { id: 2, yard_size: 2, neighbors: [1], silence: 10 }, 1, 40)
+  world.deliver(0)
+  for _ in 0..14 {
+    world.wait(63)
+    expect world.is_counted(1, by: 2)
+    world.wake(2, 40)
+  }
+
+  expect world.now == 1045 - 63 and not world.is_counted(1, by: 2)
+}

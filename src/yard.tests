@@ -63,3 +63,23 @@ test "restarts leave a scale with one timer" {
   yard.run(hour)
   expect yard.agenda.size == 3
 }
+
+// Notes the time of each call.
+type CallTimes { times: List<Int> = [] }
+
+CallTimes is Listener {
+  fn overhear(edit self, now: Int, message: Message, _fate: Fate) {
+    if message.kind == :call and message.from == 1 { @times.push(now) }
+  }
+}
+
+// The limits of rules 1 and 4 in NOTES.md are worked out from these times.
+test "a scale calls once at each wake, and wakes are 57 to 63 seconds apart"
+    with Listener = CallTimes {} {
+  var yard = Yard(Plan { weights: [30, 40, 80], links: layout.Layout.mesh.links(3) })
+  yard.run(6 * hour)
+  times = Listener.times
+  gaps = Set.of(List.filled_by(times.size - 1, at => times[at + 1] - times[at]))
+  expect 1 <= times[0] <= 60
+  expect gaps.keys().sorted() == [57, 58, 59, 60, 61, 62, 63]
+}
