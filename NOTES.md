@@ -1,6 +1,11 @@
 # Notes
 
 ## Open questions about the spec
+- **How well do messages have to "get through"?** Taken here as the limit on lateness in rule 1. A
+  scale can't tell late news from silence, so any fixed silence has such a limit. Past it, a yard
+  that loses nothing may never settle: 24 scales in a row don't, with `delay 3h` and the default
+  silence. The cure is a longer `silence`, which also keeps departed hives longer. Should the scales
+  lengthen it by themselves? That would be a new design, and they don't.
 - **What's the true average when the yard is split?** Taken here as the average of the running
   scales that can reach each other, directly or through others. Each part has its own.
 - **Does a crashed scale's hive still count?** Taken here as no, once the silence has passed. Nobody
@@ -13,12 +18,27 @@
 
 ## Rules that must always hold
 1. Once the weights hold steady and messages get through, every scale shows the true average of the
-   scales that it's connected to, and keeps showing it.
+   scales that it's connected to, and keeps showing it. Messages get through if, in seconds,
+
+       lateness < 57 + 51 × shortest round + 57 × minutes of silence ÷ (scales − 1)
+
+   - A scale's *round* is its neighbors × the yard's pages, and a page is 16 scales. The shortest is
+     among the scales that have neighbors.
+   - *Lateness* is the longest delay, plus 63 × the caller's round for each call that's lost in a
+     row, of those to one neighbor about one page. Repeats and lost replies don't matter.
+   - So with no loss, a delay of 108 seconds is safe in any yard. For 24 scales in a row, 5 minutes
+     is safe with the default silence, and 3 hours with `silence 72h`.
+   - The reason is that a report has to be replaced before its life ends. At each of up to
+     scales − 1 hops, the next one may wait a round of 63-second wakes and then be late. The old one
+     gained at least 2 × round + 1 wakes there, which may take only 57 seconds each.
 2. A lost, late or repeated message leaves no mark on the average. An older weight never replaces a
    newer one.
 3. No hive is counted twice.
 4. A scale that stays silent drops out of every average. Stale gossip can't keep it there forever,
-   even when it goes round among scales that restart and forget.
+   even when it goes round among scales that restart and forget. In seconds, it's gone within
+
+       63 × minutes of silence + (scales − 1) × (63 × (2 × longest round + 3) + longest delay)
+
 5. A scale that restarts or comes back is counted again, at the weight that it has now.
 6. A scale calls one neighbor when it wakes, and its messages stay short however large the yard is.
 7. The same script and seed always give the same run.
@@ -33,9 +53,13 @@
   only its own hive.
 - A scale notices a new weight at its next wake. Wakes are 57 to 63 seconds apart, and it hears and
   answers calls between them.
-- A working scale can drop out for a while if loss is heavy, or if a broken link sends its news a
-  much longer way round. It's counted again when the news arrives. So `settle`, which stops at the
-  first minute when all are right, doesn't promise that they stay so. `wait` and `check` test that.
+- A working scale can drop out while messages are later than rule 1 allows, or for a while after a
+  relay restarts or a broken link sends its news a much longer way round. It's counted again when
+  the news arrives. So `settle`, which stops at the first minute when all are right, doesn't promise
+  that they stay so. `wait` and `check` test that.
+- Rule 1's limit is for the worst luck, and a script may go past it without a warning. Random delays
+  usually do no harm until they're several times as long. Any random `loss` goes past it in the end,
+  since it sets no limit on how many calls are lost in a row.
 - A message that's on its way still arrives if its sender crashes or leaves, or its link is cut. It's
   lost if its receiver is down or away when it arrives, which `--trace` doesn't show.
 - A step that's already in force, such as a second `crash`, does nothing. `restart` always reboots.

@@ -14,6 +14,16 @@ type Delay = Int where 0 <= it <= 3 * hour
 type Minutes = Int where 0 <= it <= 120
 type ShortSilence = Int where 1 <= it <= 60
 
+// How many wakes a scale takes to call each of its neighbors about each page.
+pub fn round_of(neighbor_count: Int, yard_size: Id) -> Int {
+  neighbor_count * yard_size.ceil_div(16)
+}
+
+// The condition on rule 1 in NOTES.md. `lateness` is in seconds, and `silence` in minutes.
+pub fn is_timely(lateness: Int, yard_size: Id, shortest_round: Int, silence: Int) -> Bool {
+  (yard_size - 1) * (lateness - 57 - 51 * shortest_round) < 57 * silence
+}
+
 type Trouble =
   | weigh(SmallId, Weight)
   | weather(loss: Percent, repeat: Percent, Delay)
