@@ -6,8 +6,8 @@
 // late as they may be, and just miss their turn at each scale. Every reply is lost.
 import ./hive { Id, Weight }
 import ./layout { Layout }
+import ./model { is_timely, round_of }
 import ./network { Network }
-import ./rules { is_timely, round_of }
 import ./scale { Message, Scale, Setup, Stamp }
 import ./truth
 import ./yard { Plan, Yard }

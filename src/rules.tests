@@ -1,7 +1,8 @@
 // Puts generated yards through generated trouble, and checks the rules that must always hold. What
-// the scales should show comes from a plain model, which calls none of the program's code.
+// the scales should show comes from the plain model in model.tests.
 import ./hive { Id, Weight }
 import ./layout { Layout, Link }
+import ./model { Model }
 import ./network { Network, Percent }
 import ./truth
 import ./yard { Change, Plan, Yard }
@@ -14,16 +15,6 @@ type Delay = Int where 0 <= it <= 3 * hour
 type Minutes = Int where 0 <= it <= 120
 type ShortSilence = Int where 1 <= it <= 60
 
-// How many wakes a scale takes to call each of its neighbors about each page.
-pub fn round_of(neighbor_count: Int, yard_size: Id) -> Int {
-  neighbor_count * yard_size.ceil_div(16)
-}
-
-// The condition on rule 1 in NOTES.md. `lateness` is in seconds, and `silence` in minutes.
-pub fn is_timely(lateness: Int, yard_size: Id, shortest_round: Int, silence: Int) -> Bool {
-  (yard_size - 1) * (lateness - 57 - 51 * shortest_round) < 57 * silence
-}
-
 type Trouble =
   | weigh(SmallId, Weight)
   | weather(loss: Percent, repeat: Percent, Delay)
@@ -34,81 +25,23 @@ type Trouble =
   | cut(SmallId, SmallId)
   | mend(SmallId, SmallId)
 
-data Model {
-  weights: List<Weight>,
-  is_down: List<Bool>,
-  is_away: List<Bool>,
-  links: Set<(Id, Id)>,
-  cuts: Set<(Id, Id)> = Set(),
-}
-
-fn Model.hears(self, a: Id, b: Id) -> Bool {
-  is_present = [a, b].all(id => not @is_down[id - 1] and not @is_away[id - 1])
-  is_present
-    and [(a, b), (b, a)].any(pair => @links.has(pair))
-    and not [(a, b), (b, a)].any(pair => @cuts.has(pair))
-}
-
-// Returns the weights that a running scale should count.
-fn Model.connected_to(self, id: Id) -> Map<Id, Weight> {
-  var found = Map<Id, Weight>()
-  found[id] = @weights[id - 1]
-  for _ in @weights {
-    for other in 1..=@weights.size {
-      if found.any((member, _) => @hears(member, other)) { found[other] = @weights[other - 1] }
-    }
+fn change_for(trouble: Trouble) -> Change? {
+  match trouble {
+    :weigh(id, weight) => :weigh(id, weight)
+    :weather(loss, repeat, delay) => :network(Network { loss, repeat, delay })
+    :crash(id) => :crash(id)
+    :restart(id) => :restart(id)
+    :carry_away(id) => :carry_away(id)
+    :bring_back(id) => :bring_back(id)
+    :cut(a, b) => :cut(try Link.between(a, b))
+    :mend(a, b) => :mend(try Link.between(a, b))
   }
-
-  found
 }
 
 // Does the same to the model and to the yard.
-fn suffer(edit model: Model, edit yard: Yard, trouble: Trouble) {
-  change: Change = match trouble {
-    :weigh(id, weight) => {
-      model.weights[id - 1] = weight
-      :weigh(id, weight)
-    }
-    :weather(loss, repeat, delay) => :network(Network { loss, repeat, delay })
-    :crash(id) => {
-      model.is_down[id - 1] = true
-      :crash(id)
-    }
-    :restart(id) => {
-      model.is_down[id - 1] = false
-      :restart(id)
-    }
-    :carry_away(id) => {
-      model.is_away[id - 1] = true
-      :carry_away(id)
-    }
-    :bring_back(id) => {
-      model.is_away[id - 1] = false
-      :bring_back(id)
-    }
-    :cut(a, b) => {
-      model.cuts.add((min(a, b), max(a, b)))
-      :cut(Link.between(a, b) else return)
-    }
-    :mend(a, b) => {
-      model.cuts.swap_remove((min(a, b), max(a, b)))
-      :mend(Link.between(a, b) else return)
-    }
-  }
-
+fn suffer(edit model: Model, edit yard: Yard, change: Change) {
+  model.apply(change)
   yard.apply(change)
-}
-
-fn expect_agreement(model: Model, yard: Yard) {
-  for id in 1..=small_yard {
-    expect (yard.stand(id).scale is none) == model.is_down[id - 1]
-    running = yard.stand(id).scale else continue
-    expected = model.connected_to(id)
-    expect running.counted() == expected
-
-    total = expected.values().sum(weight => weight.units)
-    expect running.average().units == (2 * total + expected.size) / (2 * expected.size)
-  }
 }
 
 test "after any trouble, every scale settles on its group's true average and stays there" (
@@ -121,16 +54,9 @@ test "after any trouble, every scale settles on its group's true average and sta
   var links = shape.links(small_yard)
   links.extend(extra_links.filter_map(((a, b)) => Link.between(a, b)))
   weights: List<Weight> = [31, 42.5, 38.001, 55, 0, 47.25]
-  var yard = Yard(Plan { weights, links, silence, seed })
-  var model = Model {
-    weights,
-    is_down: List.filled(small_yard, false),
-    is_away: List.filled(small_yard, false),
-    links: Set.of(links.map(link => (link.low, link.high))),
-  }
-
+  var model = Model(Plan { weights, links, silence, seed }), yard = Yard(model.plan)
   for (trouble, minutes) in story {
-    suffer(edit model, edit yard, trouble)
+    if change_for(trouble) is some(change) { suffer(edit model, edit yard, change) }
     yard.run(minutes * 60)
   }
 
@@ -138,10 +64,7 @@ test "after any trouble, every scale settles on its group's true average and sta
   // left, and gain 12 wakes and a minute on the air at each of 5 hops. That's under 6 hours in all.
   yard.apply(:network(Network { repeat: 50, delay: 60 }))
   yard.run(6 * hour)
-  for _ in 0..30 {
-    expect_agreement(model, yard)
-    yard.run(47)
-  }
+  model.expect_agreement(edit yard, spans: 30, span: 47)
 
   for group in truth.groups(yard) { expect group.all((id, _) => group == model.connected_to(id)) }
 }

@@ -1,0 +1,76 @@
+// A plain model of what the scales should show, written from NOTES.md. It calls none of the
+// program's code, and the yard is only compared with it.
+import ./hive { Id, Weight }
+import ./layout { Link }
+import ./yard { Change, Plan, Yard }
+
+// How many wakes a scale takes to call each of its neighbors about each page.
+pub fn round_of(neighbor_count: Int, yard_size: Id) -> Int {
+  neighbor_count * yard_size.ceil_div(16)
+}
+
+// The condition on rule 1 in NOTES.md. `lateness` is in seconds, and `silence` in minutes.
+pub fn is_timely(lateness: Int, yard_size: Id, shortest_round: Int, silence: Int) -> Bool {
+  (yard_size - 1) * (lateness - 57 - 51 * shortest_round) < 57 * silence
+}
+
+pub type Model {
+  pub readonly plan: Plan,
+  weights: List<Weight>,
+  down: Set<Id> = Set(),
+  away: Set<Id> = Set(),
+  cuts: Set<Link> = Set(),
+}
+
+pub fn Model.new(take plan: Plan) -> Model { Model { weights: plan.weights, plan } }
+
+pub fn Model.apply(edit self, change: Change) {
+  match change {
+    :weigh(id, weight) => @weights[id - 1] = weight
+    :network(_) => {}
+    :crash(id) => _ = @down.add(id)
+    :restart(id) => _ = @down.swap_remove(id)
+    :carry_away(id) => _ = @away.add(id)
+    :bring_back(id) => _ = @away.swap_remove(id)
+    :cut(link) => _ = @cuts.add(link)
+    :mend(link) => _ = @cuts.swap_remove(link)
+  }
+}
+
+fn Model.hears(self, a: Id, b: Id) -> Bool {
+  if a == b or [a, b].any(id => @down.has(id) or @away.has(id)) { return false }
+  link = Link { low: min(a, b), high: max(a, b) }
+  @plan.links.has(link) and not @cuts.has(link)
+}
+
+// Returns the weights that a running scale should count.
+pub fn Model.connected_to(self, id: Id) -> Map<Id, Weight> {
+  var found = Map<Id, Weight>(), to_visit: List<Id> = [id]
+  found[id] = @weights[id - 1]
+  while to_visit.pop() is some(member) {
+    for other in 1..=@weights.size {
+      if found.has(other) or not @hears(member, other) { continue }
+      found[other] = @weights[other - 1]
+      to_visit.push(other)
+    }
+  }
+
+  found
+}
+
+// Runs the yard in spans of this many seconds, and compares every scale with the model before each.
+pub fn Model.expect_agreement(self, edit yard: Yard, spans: Int, span: u16) {
+  groups = List.filled_by(@weights.size, index => @connected_to(index + 1))
+  for _ in 0..spans {
+    for index, expected in groups {
+      expect (yard.stands[index].scale is none) == @down.has(index + 1)
+      running = yard.stands[index].scale else continue
+      expect running.counted() == expected
+
+      total = expected.values().sum(weight => weight.units)
+      expect running.average().units == (2 * total + expected.size) / (2 * expected.size)
+    }
+
+    yard.run(span)
+  }
+}
