@@ -2,6 +2,7 @@
 // program's code, and the yard is only compared with it.
 import ./hive { Id, Weight }
 import ./layout { Link }
+import ./network { Network }
 import ./yard { Change, Plan, Yard }
 
 // How many wakes a scale takes to call each of its neighbors about each page.
@@ -58,6 +59,27 @@ pub fn Model.connected_to(self, id: Id) -> Map<Id, Weight> {
   found
 }
 
+// The round of each scale that has a neighbor.
+fn Model.rounds(self) -> List<Int> {
+  ends = @plan.links.keys().flat_map(link => [link.low, link.high])
+  ends.map(id => round_of(ends.count(end => end == id), @weights.size))
+}
+
+// The seconds that rule 4 gives a silent scale to drop out. News gets everywhere sooner than that,
+// since it waits at most a round at each hop.
+pub fn Model.time_to_forget(self, delay: Int) -> Int {
+  longest_round = @rounds().max() else 0
+  63 * @plan.silence + (@weights.size - 1) * (63 * (2 * longest_round + 3) + delay)
+}
+
+// The edge of rule 1's condition, on a network that loses nothing.
+fn Model.longest_timely_delay(self) -> Int {
+  shortest_round = @rounds().min() else panic("the yard has a link")
+  var delay = 0
+  while is_timely(delay + 1, @weights.size, shortest_round, @plan.silence) { delay += 1 }
+  delay
+}
+
 // Runs the yard in spans of this many seconds, and compares every scale with the model before each.
 pub fn Model.expect_agreement(self, edit yard: Yard, spans: Int, span: u16) {
   groups = List.filled_by(@weights.size, index => @connected_to(index + 1))
@@ -72,5 +94,14 @@ pub fn Model.expect_agreement(self, edit yard: Yard, spans: Int, span: u16) {
     }
 
     yard.run(span)
+  }
+}
+
+// A settled yard stays right while the network swings between perfect and as late as rule 1 allows.
+pub fn Model.expect_agreement_up_to_the_edge(self, edit yard: Yard) {
+  edge = @longest_timely_delay()
+  for (delay, spans) in [(0, 20), (edge, 60), (0, 10)] {
+    yard.apply(:network(Network { delay }))
+    @expect_agreement(edit yard, spans, span: 181)
   }
 }

@@ -65,6 +65,7 @@ test "after any trouble, every scale settles on its group's true average and sta
   yard.apply(:network(Network { repeat: 50, delay: 60 }))
   yard.run(6 * hour)
   model.expect_agreement(edit yard, spans: 30, span: 47)
+  model.expect_agreement_up_to_the_edge(edit yard)
 
   for group in truth.groups(yard) { expect group.all((id, _) => group == model.connected_to(id)) }
 }
