@@ -64,22 +64,98 @@ test "restarts leave a scale with one timer" {
   expect yard.agenda.size == 3
 }
 
-// Notes the time of each call.
-type CallTimes { times: List<Int> = [] }
+data Overheard { now: Int, message: Message, fate: Fate }
+type Recorder { log: List<Overheard> = [] }
 
-CallTimes is Listener {
-  fn overhear(edit self, now: Int, message: Message, _fate: Fate) {
-    if message.kind == :call and message.from == 1 { @times.push(now) }
+Recorder is Listener {
+  fn overhear(edit self, now: Int, message: Message, fate: Fate) {
+    @log.push(Overheard { now, message, fate })
   }
 }
 
+fn Recorder.sent(self, kind: scale.Kind, from: Id) -> List<Overheard> {
+  @log.filter(heard => heard.message.kind == kind and heard.message.from == from)
+}
+
+// When each copy of this scale's calls is due to arrive.
+fn Recorder.calls_due(self, from: Id) -> List<Int> {
+  var times = List<Int>()
+  for call in @sent(:call, from) {
+    if call.fate is :carried(delays) { times.extend(delays.map(delay => call.now + delay)) }
+  }
+
+  times.sorted()
+}
+
+// A reply is sent at once, so this is when calls really reached the scale.
+fn Recorder.reply_times(self, from: Id) -> List<Int> { @sent(:reply, from).map(reply => reply.now) }
+
+with Listener = Recorder {}
+
+fn pair(silence: Silence = default_silence) -> Yard {
+  Yard(Plan { weights: [30, 40], links: layout.Layout.row.links(2), silence })
+}
+
 // The limits of rules 1 and 4 in NOTES.md are worked out from these times.
-test "a scale calls once at each wake, and wakes are 57 to 63 seconds apart"
-    with Listener = CallTimes {} {
+test "a scale calls once at each wake, and wakes are 57 to 63 seconds apart" {
   var yard = Yard(Plan { weights: [30, 40, 80], links: layout.Layout.mesh.links(3) })
   yard.run(6 * hour)
-  times = Listener.times
+  times = Listener.sent(:call, 1).map(call => call.now)
   gaps = Set.of(List.filled_by(times.size - 1, at => times[at + 1] - times[at]))
   expect 1 <= times[0] <= 60
   expect gaps.keys().sorted() == [57, 58, 59, 60, 61, 62, 63]
+}
+
+// The scales put up with every fault, so no other test would notice if one never reached them.
+test "every copy that the network carries arrives when it's due, and no other does" {
+  var yard = pair()
+  yard.apply(:network(Network { loss: 30, repeat: 50, delay: 600 }))
+  for _ in 0..hour {
+    yard.run(1)
+    expect Listener.reply_times(2) == Listener.calls_due(1).filter(at => at <= yard.now)
+  }
+
+  expect Listener.reply_times(2).size > 30
+}
+
+// Returns a pair with many of scale 1's calls on their way.
+fn pair_with_calls_on_their_way() -> Yard {
+  var yard = pair()
+  yard.apply(:network(Network { delay: hour }))
+  yard.run(hour)
+  expect Listener.calls_due(1).count(at => at > yard.now) > 10
+  yard
+}
+
+test "a message on its way still arrives if its sender crashes, leaves or is cut off" {
+  var yard = pair_with_calls_on_their_way()
+  yard.apply(each(Change.crash(1), Change.carry_away(1), Change.cut(Link { low: 1, high: 2 })))
+  yard.run(2 * hour)
+  expect Listener.reply_times(2) == Listener.calls_due(1)
+}
+
+test "a message is lost if its receiver is down or away when it arrives" {
+  var yard = pair_with_calls_on_their_way()
+  yard.apply(each(Change.crash(2), Change.carry_away(2)))
+  yard.run(2 * hour)
+  expect Listener.reply_times(2) == Listener.calls_due(1).filter(at => at <= hour)
+}
+
+test "a restart forgets the other hives, even if the scale hadn't crashed" {
+  var yard = settled_row()
+  if each(false, true) { yard.apply(:crash(2)) }
+  yard.apply(:weigh(2, 45))
+  yard.apply(:restart(2))
+  expect yard.displays() == "50.000 45.000 50.000"
+}
+
+test "a crashed neighbor is counted for the silence that was chosen, and its allowance" {
+  minutes = each(1, 60, 10_000)
+  var yard = pair(silence: minutes)
+  yard.run(hour)
+  yard.apply(:crash(2))
+  yard.run(57 * (minutes + 1))
+  expect yard.displays() == "35.000 down"
+  yard.run(63 * (minutes + 4) - 57 * (minutes + 1))
+  expect yard.displays() == "30.000 down"
 }
