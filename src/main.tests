@@ -63,6 +63,26 @@ test "a failed check says what's wrong, and the script goes on" with scenarios {
   })
 }
 
+test "one failure decides the exit code, and a check doesn't wait" with scenarios {
+  input = """
+    hives 30 40
+    {each("check", "settle 0s")}
+    wait 1h
+    {each("check", "settle 1h")}
+    """
+  stdout = """
+      0:00:00  NOT SETTLED:
+               scale  hive kg   shows   truth  state
+                   1   30.000  30.000  35.000  misses 2
+                   2   40.000  40.000  35.000  misses 1
+      1:00:00  settled: 35.000 kg on scales 1-2
+
+    """
+  with_tool(() => {
+    expect run_command("run", input: input) == CommandResult { exit_code: 1, stdout }
+  })
+}
+
 test "a yard whose scales are all down has nothing to get wrong" with scenarios {
   stdout = """
       0:00:00  crash 1

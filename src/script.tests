@@ -23,6 +23,10 @@ test "a script has setup lines, then steps, and may have comments" {
 
 expect links_of("hives 1 2 3") == "[(1, 2), (2, 3)]"
 expect links_of("hives 1 2 3\nlink 3 1") == "[(1, 3)]"
+expect links_of("hives 1 2 3\nlayout row") == "[(1, 2), (2, 3)]"
+expect links_of("hives 1 2 3 4\nlayout ring") == "[(1, 2), (1, 4), (2, 3), (3, 4)]"
+expect links_of("hives 1 2 3 4\nlayout mesh") == "[(1, 2), (1, 3), (1, 4), (2, 3), (2, 4), (3, 4)]"
+expect parse("hives 1").plan.silence == 60 and parse("hives 1").plan.seed == 1
 
 expect links_of("hives 1 2\nlayout grid 2\nhives 3 4\nlink 1 4\nlink 2 1")
   == "[(1, 2), (1, 3), (1, 4), (2, 4), (3, 4)]"
@@ -31,6 +35,8 @@ expect action_of("settle 1d2h") == :settle(26 * 3600)
 expect action_of("read 3") == :read_scale(3)
 expect action_of("weigh 2 38.125") == :change(:weigh(2, 38.125))
 expect action_of("remove 2") == :change(:carry_away(2))
+expect action_of("return 2") == :change(:bring_back(2))
+expect action_of("cut 1 2") == :change(:cut(Link { low: 1, high: 2 }))
 expect action_of("mend 3 2") == :change(:mend(Link { low: 2, high: 3 }))
 expect action_of("network perfect") == :change(:network(Network {}))
 
