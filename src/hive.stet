@@ -18,10 +18,10 @@ pub fn average(weights: [Weight]) -> Kilograms {
   Kilograms.units(weights.sum(weight => weight.units)).div(weights.size, :half_up)
 }
 
-// The answer is within half a gram of the total divided by the count.
+// The answer is within half a gram of the total divided by the count, and a tie is rounded up.
 pub spec fn is_average(answer: Kilograms, weights: [Weight]) -> Bool {
   error = answer.units * weights.size - weights.sum(weight => weight.units)
-  weights.size > 0 and -weights.size <= 2 * error <= weights.size
+  weights.size > 0 and -weights.size < 2 * error <= weights.size
 }
 
 expect average([40, 41, 45]) == 42
