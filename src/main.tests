@@ -107,6 +107,16 @@ test "a script and a seed decide the whole run" with scenarios {
   })
 }
 
+// These times were recorded, and not worked out. A change that moves them has also changed the run
+// of every script that someone has saved, so make it only on purpose.
+test "a saved script runs as it did in earlier versions" with scenarios {
+  with_tool(() => {
+    lines = run_command("run season").stdout.lines().map(line => Text(line.trim()))
+    times = lines.filter(line => line.contains("settled")).map(line => Text(line.cut(' ').0))
+    expect times == ["0:17:00", "2:20:00", "4:28:00", "4:43:00", "28:43:00"]
+  })
+}
+
 test "a script that can't be read is refused before any of it runs" with scenarios {
   with_tool(() => {
     expect run_command("run x")

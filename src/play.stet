@@ -8,7 +8,9 @@ import ./yard { Fate, Listener, Yard }
 
 // Returns whether every `settle` and `check` found the scales right. One that doesn't is reported,
 // and the script goes on.
-pub fn play(script: Script) -> Bool {
+//
+// The list of ports keeps out the real clock and unseeded chance, which would spoil a replay.
+pub fn play(script: Script) -> Bool uses Console, Listener {
   var yard = Yard(script.plan), all_passed = true
   for step in script.steps {
     match step.action {
@@ -28,7 +30,7 @@ pub fn play(script: Script) -> Bool {
 }
 
 // Does the same, and logs each message too.
-pub fn play_traced(script: Script) -> Bool {
+pub fn play_traced(script: Script) -> Bool uses Console {
   with Listener = Tracer {} { play(script) }
 }
 

@@ -40,7 +40,7 @@ data Draft {
   seed: u64 = yard.default_seed,
 }
 
-pub fn parse(source: Str) -> Script {
+pub fn parse(source: Str) -> Script uses nothing {
   var draft = Draft {}, plan: Plan? = none, steps = List<Step>()
   for index, line in source.lines() {
     words = line.cut('#').0.words().list()

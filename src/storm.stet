@@ -8,7 +8,7 @@ const max_delay_minutes = 90
 
 // Returns a script in which a grid of scales has `hours` of trouble, and then has to settle. Some
 // scales may be left down, away or cut off.
-pub fn invent(yard_size: Id, hours: u16, seed: u64) -> Text {
+pub fn invent(yard_size: Id, hours: u16, seed: u64) -> Text uses nothing {
   // The run draws from the seed's own generator, so this takes another.
   var rng = random.stream(seed, 1)
   columns = yard_size.isqrt()
