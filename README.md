@@ -29,6 +29,11 @@ its boots in flash.
   report can't be sent as many times as the yard has scales, so restarts can't keep it going round.
 - **A scale that returns has a newer stamp,** and takes its own place in the table again.
 
+**The silence has to cover the network's lateness,** or working scales are taken for gone and the
+yard may never settle. With no loss, delays of up to 108 seconds are safe in any yard. For 24 scales
+in a row, the default silence covers 5 minutes, and `delay 3h` is covered by `silence 72h`. Rule 1
+in [NOTES.md](NOTES.md) has the formula.
+
 Short messages make large yards slow. These are simulated times for a grid, on a perfect network:
 
 | Scales | A new weight is everywhere in | A crashed scale is gone everywhere in |
@@ -62,18 +67,49 @@ gram. Times look like `90s`, `15m`, `2h30m` or `3d`.
 | `read N`, `show` | Prints what one scale shows, or a table of them all beside the truth. |
 
 ## What's proved, and what's tested
-These are proved of one scale, for any messages and in any order:
+The numbered rules are in [NOTES.md](NOTES.md).
+
+### Proved of one scale
+These hold for any messages, in any order ([src/scale_claims.stet](src/scale_claims.stet)):
 - It never replaces a report with an older one, and never misses a newer one of another hive.
 - Until it restarts, another copy of a message changes no weight, whatever happened in between.
 - Until it restarts, stale gossip can't keep a hive in its average past the report's life, or bring
   the hive back.
 - A fresh report with life left gets its hive counted at the new weight, if the message has no other
   report of that hive.
-- What it shows is the average, to the nearest gram, of one weight for each hive that it counts.
-- It sends at most 16 reports in a message, only of hives that it still counts, with their stamps
-  and weights unchanged. Each has used one more hop, and fewer than the yard has scales.
+- What it shows is the average, to the nearest gram and with a tie rounded up, of one weight for
+  each hive that it counts.
+- It calls one neighbor at each wake, if it has any, and answers each call about the same page.
+- A message has at most 16 reports. They're of exactly those hives on its page that the sender
+  counts and whose reports have a hop left, with their stamps and weights unchanged.
+- Each report that it sends has used one more hop, and has exactly the life that was left plus the
+  allowance. Its own report starts with the silence.
+- Within one round of wakes, it calls each neighbor with a hive's report or a newer one. That's
+  proved while it keeps running, for reports that have a hop left and either are its own or have
+  more than a round of life left.
 
-Everything about a whole yard is only tested: that news reaches every scale, that they settle on the
-true average and stay there, that the allowance is long enough, that a departed scale drops out
-while others keep restarting, and that a run replays. [src/rules.tests](src/rules.tests) checks
-generated yards and trouble against a plain model. The simulator and the commands are only tested.
+### Proved of a whole yard
+A hive that's cut off drops out of every average on the other side, within the time in rule 4, and
+stays out while it's cut off ([src/scale_departure.stet](src/scale_departure.stet)). That holds for
+any layout, and whatever crashes, restarts, losses and repeats there are.
+
+The proof runs the real scales, but not the simulator. It assumes that a running scale wakes at
+least every 63 seconds, that there's a longest delay, that no message is forged or damaged, and that
+all scales are told the same silence and yard size.
+
+### Only tested
+- **That a yard settles on the true average and stays there** (rule 1), and that a scale which
+  returns is counted everywhere (rule 5). Generated yards go through generated trouble, and are then
+  compared with a [plain model](src/model.tests), on delays up to rule 1's limit. They have
+  [6 scales](src/rules.tests), or [17 to 50](src/paged_yards.tests), or at most 20 in a mesh.
+- **Rule 1's limit on lateness.** It was worked out by hand, and isn't proved.
+  [The worst case](src/lateness.tests), for rings of 2 to 33 scales with late and lost calls, holds
+  at the limit, and fails with a minute less of silence. Random loss has no guarantee, and is tested
+  at 30%.
+- **The simulator and the commands,** which includes the timers, the faults, and the rising count of
+  boots that makes a restarted scale's reports newer.
+- **That a run replays** (rule 7). The compiler also checks that playing a script uses no real clock
+  and no unseeded chance.
+
+No rule is left to a check at run time. Overflow and indexes are guarded where they aren't proved
+safe, and the proofs say nothing of a call that panics.
