@@ -34,7 +34,8 @@ yard may never settle. With no loss, delays of up to 108 seconds are safe in any
 in a row, the default silence covers 5 minutes, and `delay 3h` is covered by `silence 72h`. Rule 1
 in [NOTES.md](NOTES.md) has the formula.
 
-Short messages make large yards slow. These are simulated times for a grid, on a perfect network:
+Short messages make large yards slow. These are rough simulated times for a grid, on a perfect
+network. They depend on its shape, and on which hive it is.
 
 | Scales | A new weight is everywhere in | A crashed scale is gone everywhere in |
 |-:|-:|-:|
