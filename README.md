@@ -41,7 +41,7 @@ network. They depend on its shape, and on which hive it is.
 |-:|-:|-:|
 | 24 | 13 minutes | 3 hours |
 | 100 | 1 hour | 18 hours |
-| 500 | 12 hours | 6 days |
+| 500 | 12 hours | 5 to 9 days |
 
 ## Scripts
 A script has one command on each line, and `#` starts a comment. Weights are in kilograms, to the
