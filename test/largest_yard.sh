@@ -1,5 +1,6 @@
 #!/bin/sh
-# Runs the built program, $PROGRAM, on a yard of 65,535 scales. It runs in an empty folder.
+# Runs the built program, $PROGRAM, on a yard of 65,535 scales, and checks that no command is slow
+# there. It runs in an empty folder.
 set -eu
 
 hives="hives $(seq 65535 | tr '\n' ' ')"
@@ -14,6 +15,25 @@ play() {
   echo "'$(echo "$2" | tail -n 1)' after '$(echo "$1" | tail -n 1)' exited with $code, and not $3"
   exit 1
 }
+
+# Prints a command once for each scale but the first, with its number in place of the &.
+for_each_scale() { seq 2 65535 | sed "s/.*/$1/"; }
+
+# These are one long chain, a grid, a hub that hears all, and scales that are nearly all alone. A
+# mesh has too many links to hold at this size.
+for layout in 'layout row' 'layout grid 256' "$(for_each_scale 'link 1 &')" 'link 1 2'; do
+  play "$layout" 'wait 1m' 0
+  play "$layout" show 0
+  play "$layout" check 1
+  play "$layout" 'settle 1s' 1
+  for command in 'weigh & 40' 'crash &' 'restart &' 'remove &' 'return &' 'read &' 'cut 1 2' \
+    'mend 1 2' 'network loss 5%'; do
+    play "$layout" "$(for_each_scale "$command")" 0
+  done
+
+  # With every scale on its own, the check passes.
+  play "$layout" "$(for_each_scale 'remove &'; echo check)" 0
+done
 
 play 'layout grid 256' check 1
 grep -qx ' *300  *300.000  *300.000  32768.000  misses 1-299,301-65535' out
