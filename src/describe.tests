@@ -1,0 +1,59 @@
+import ./layout { Layout }
+import ./model { Model }
+import ./yard { Change, Plan }
+
+const yard_size = 20
+
+type SomeId = Int where 1 <= it <= yard_size
+type Minutes = Int where 0 <= it <= 15
+type Trouble = weigh(SomeId) | crash(SomeId) | restart(SomeId) | carry_away(SomeId)
+
+// Reads back the ids that follow these words in a row of the table. Each run has to be as long as
+// it can be, and in order.
+fn ids_after(words: Str, row: Str) -> List<Int> {
+  var ids = List<Int>()
+  rest = row.cut_text(words).1 else return ids
+  for run in rest.cut(';').0.split(',') {
+    ends = run.split('-').map(end => end.to_int() else panic("a run is one or two numbers"))
+    expect ends.size == 1 or ends.size == 2 and ends[0] < ends[1]
+    if ids.last() is some(previous) { expect ends[0] > previous + 1 }
+    for id in ends[0]..=ends[ends.size - 1] { ids.push(id) }
+  }
+
+  ids
+}
+
+test "the table names exactly the hives that each scale has wrong" (
+  seed: u64,
+  story: List<(Trouble, Minutes)>,
+) {
+  weights = List<hive.Weight>.filled(yard_size, 40)
+  var model = Model(Plan { weights, links: Layout.grid(4).links(yard_size), seed })
+  var yard = Yard(model.plan)
+  for (trouble, minutes) in story {
+    change: Change = match trouble {
+      :weigh(id) => :weigh(id, 50)
+      :crash(id) => :crash(id)
+      :restart(id) => :restart(id)
+      :carry_away(id) => :carry_away(id)
+    }
+
+    yard.run(minutes * 60)
+    model.apply(change)
+    yard.apply(change)
+  }
+
+  table_text = survey(yard)
+  rows = table_text.lines()
+  ids = List<Id>.filled_by(yard_size, index => index + 1)
+  for id in ids {
+    running = yard.stand(id).scale else continue
+    counted = running.counted()
+    real = model.connected_to(id)
+    expect ids_after("misses ", rows[id]) == ids.filter(n => real.has(n) and not counted.has(n))
+    expect ids_after("counts ", rows[id]) == ids.filter(n => counted.has(n) and not real.has(n))
+    expect ids_after("weight for ", rows[id])
+      == ids.filter(n => counted.has(n) and real.has(n) and counted[n] != real[n])
+    expect rows[id].ends_with("right") == (counted == real)
+  }
+}
