@@ -36,10 +36,11 @@ pub fn survey(yard: Yard) -> Text {
     yard.stands.map(stand => ["{stand.setup.id}", "{stand.weight}", "-", "-", "down"])
   for group in truth.groups(yard) {
     true_average = hive.average(group.values())
+    members = runs_of(group.keys())
     for id, weight in group {
       stand = yard.stand(id)
       running = stand.scale else panic("a group's scales are running")
-      state = "{if stand.is_away { "away, " } else { "" }}{verdict(running, group)}"
+      state = "{if stand.is_away { "away, " } else { "" }}{verdict(running, group, members)}"
       rows[id - 1] = ["{id}", "{weight}", "{running.average()}", "{true_average}", state]
     }
   }
@@ -61,28 +62,65 @@ pub fn transmission(message: Message, fate: Fate) -> Text {
   "{message.kind.name} from {message.from} to {message.to}, {contents}: {outcome}"
 }
 
-fn verdict(scale: Scale, group: Group) -> Text {
+// `members` is the group's ids. A scale may miss most of a large yard, so going through those one
+// by one, for each scale, would take too long.
+fn verdict(scale: Scale, group: Group, members: [Run]) -> Text {
   counted = scale.counted()
-  missing = group.keys().filter(id => not counted.has(id))
+  missing = without(members, counted.keys())
   departed = counted.keys().filter(id => not group.has(id))
   outdated = counted.keys().filter(id => group.get(id) is some(weight) and weight != counted[id])
 
   var faults = List<Text>()
-  if not missing.is_empty() { faults.push("misses {ranges(missing)}") }
+  if not missing.is_empty() { faults.push("misses {list_runs(missing)}") }
   if not departed.is_empty() { faults.push("still counts {ranges(departed)}") }
   if not outdated.is_empty() { faults.push("has an old weight for {ranges(outdated)}") }
   if faults.is_empty() { "right" } else { faults.join("; ") }
 }
 
 // Lists ids in order, with each run shortened, as in 1-4,7.
-fn ranges(ids: [Id]) -> Text {
-  var runs = List<(Id, Id)>()
+fn ranges(ids: [Id]) -> Text { list_runs(runs_of(ids)) }
+
+// The ids from `first` to `last`. A list of runs is in order, with gaps between them.
+data Run { first: Id, last: Id }
+
+fn runs_of(ids: [Id]) -> List<Run> {
+  var runs = List<Run>()
   for id in ids.sorted() {
-    if edit runs.last() is some(run) and run.1 + 1 == id { run.1 = id } else { runs.push((id, id)) }
+    if edit runs.last() is some(run) and run.last + 1 == id {
+      run.last = id
+    } else {
+      runs.push(Run { first: id, last: id })
+    }
   }
 
-  runs.map(((first, last)) => if first == last { "{first}" } else { "{first}-{last}" }).join(",")
+  runs
+}
+
+// Returns what's left of the runs once these ids are taken out.
+fn without(runs: [Run], ids: [Id]) -> List<Run> {
+  holes = ids.sorted()
+  var left = List<Run>()
+  for run in runs {
+    var first: Int = run.first
+    for hole in holes[holes.partition_point(id => id < run.first)..] {
+      if hole > run.last { break }
+      if first < hole { left.push(Run { first, last: hole - 1 }) }
+      first = hole + 1
+    }
+
+    if first <= run.last { left.push(Run { first, last: run.last }) }
+  }
+
+  left
+}
+
+fn list_runs(runs: [Run]) -> Text {
+  runs
+    .map(run => if run.first == run.last { "{run.first}" } else { "{run.first}-{run.last}" })
+    .join(",")
 }
 
 expect clock(0) == "0:00:00" and clock(26 * 3600 + 305) == "26:05:05"
 expect ranges([7, 2, 1, 3, 10, 9]) == "1-3,7,9-10"
+expect list_runs(without(runs_of([1, 2, 3, 5, 7, 8]), [8, 2, 4, 5])) == "1,3,7"
+expect without(runs_of([hive.max_id]), [hive.max_id]).is_empty()
