@@ -26,6 +26,13 @@ pub data Stamp { boot: Int, wake: Int }
 
 Stamp is Ordered
 
+// The other claims take this order as given, so they'd still hold if the fields were swapped.
+claim every earlier: Stamp, later: Stamp {
+  if earlier.boot < later.boot or earlier.boot == later.boot and earlier.wake < later.wake {
+    earlier < later
+  }
+}
+
 pub data Report {
   id: Id,
   stamp: Stamp,
