@@ -5,7 +5,21 @@
   scale can't tell late news from silence, so any fixed silence has such a limit. Past it, a yard
   that loses nothing may never settle: 24 scales in a row don't, with `delay 3h` and the default
   silence. The cure is a longer `silence`, which also keeps departed hives longer. Should the scales
-  lengthen it by themselves? That would be a new design, and they don't.
+  lengthen it by themselves? That would be a new design, and they don't. Loss does the same: with
+  the default silence, that row passed all of 1,000 checks at 50% loss, and failed 617 at 70%.
+- **May one fault upset the average for hours, on a perfect network?** Taken here as yes, if it sends
+  news on a detour that's longer than the silence. In a ring of 50, after `crash 1`, scale 2 drops
+  working hives for up to 2 hours. It may also drop hive 1, and count it again for 13 hours when its
+  last report comes the long way round. `silence 8h` prevents both there. They were seen in rings of
+  33 or more, and not in smaller ones, grids or meshes. The alternative is a silence that's worked
+  out from the layout, which would keep departed hives longer.
+- **How soon does a departed hive have to go?** Taken here as the limit in rule 4, so the silence is
+  only the least that it takes. With `silence 1h`, it takes 7 hours in a mesh of 24, and 5 days in a
+  mesh of 100, since the allowance grows with a scale's neighbors. The alternative is for a scale to
+  call only a few of those in range.
+- **Should a yard that's too large to simulate be refused?** It isn't. A mesh needs 2 GB of memory for
+  8,000 scales, and four times that for twice as many, so the largest would need about 140 GB. The
+  alternative is a limit on links, which the spec doesn't give.
 - **What's the true average when the yard is split?** Taken here as the average of the running
   scales that can reach each other, directly or through others. Each part has its own.
 - **Does a crashed scale's hive still count?** Taken here as no, once the silence has passed. Nobody
@@ -54,9 +68,11 @@
 - A scale notices a new weight at its next wake. Wakes are 57 to 63 seconds apart, and it hears and
   answers calls between them.
 - A working scale can drop out while messages are later than rule 1 allows, or for a while after a
-  relay restarts or a broken link sends its news a much longer way round. It's counted again when
-  the news arrives. So `settle`, which stops at the first minute when all are right, doesn't promise
-  that they stay so. `wait` and `check` test that.
+  relay restarts, or a crash, a removal or a cut sends its news a much longer way round. It's counted
+  again when the news arrives. So `settle`, which stops at the first minute when all are right,
+  doesn't promise that they stay so. `wait` and `check` test that.
+- A departed hive that a scale has dropped is counted again if one of its last reports, which that
+  scale hadn't heard, arrives late. Rule 4's limit still holds.
 - Rule 1's limit is for the worst luck, and a script may go past it without a warning. Random delays
   usually do no harm until they're several times as long. Any random `loss` goes past it in the end,
   since it sets no limit on how many calls are lost in a row.

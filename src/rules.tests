@@ -114,3 +114,39 @@ test "a departed scale drops out even if the others keep restarting and messages
     if turn >= 36 { expect not is_counted }
   }
 }
+
+// Crashes scale 1 in a ring of 50, on a perfect network. Its neighbor, scale 2, then gets most of
+// its news the long way round. Returns what that scale counts at each minute of the next day.
+fn beside_a_crash(silence: Int, seed: u64) -> List<truth.Group> {
+  var yard = numbered_yard(50, :ring, silence, seed), seen = List<truth.Group>()
+  yard.run(72 * hour)
+  yard.apply(:crash(1))
+  for _ in 0..24 * 60 {
+    running = yard.stand(2).scale else panic("only scale 1 crashed")
+    seen.push(running.counted())
+    yard.run(60)
+  }
+
+  expect truth.settle(edit yard, 24 * hour)
+  seen
+}
+
+fn spells_of_counting(id: Id, seen: [truth.Group]) -> List<Bool> {
+  var spells = seen.map(counted => counted.has(id))
+  spells.dedup()
+  spells
+}
+
+// NOTES.md puts this to the owner. Hive 1 comes back only if its last report set off the long way
+// round, as it does with this seed.
+test "a detour longer than the silence drops a working hive and brings back a departed one" {
+  hasty = beside_a_crash(silence: 60, seed: 1)
+  expect spells_of_counting(50, hasty) == [true, false, true]
+  expect spells_of_counting(1, hasty) == [true, false, true, false]
+}
+
+test "a silence that covers the detour does neither" {
+  patient = beside_a_crash(silence: 8 * 60, seed: u64(each(1..5)))
+  for id in 2..=50 { expect spells_of_counting(id, patient) == [true] }
+  expect spells_of_counting(1, patient) == [true, false]
+}
