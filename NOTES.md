@@ -9,7 +9,7 @@
   the default silence, that row passed all of 1,000 checks at 50% loss, and failed 617 at 70%.
 - **May one fault upset the average for hours, on a perfect network?** Taken here as yes, if it sends
   news on a detour that's longer than the silence. In a ring of 50, after `crash 1`, scale 2 drops
-  working hives for up to 2 hours. It may also drop hive 1, and count it again for 13 hours when its
+  working hives for about 2 hours. It may also drop hive 1, and count it again for 13 hours when its
   last report comes the long way round. `silence 8h` prevents both there. They were seen in rings of
   33 or more, and not in smaller ones, grids or meshes. The alternative is a silence that's worked
   out from the layout, which would keep departed hives longer.
@@ -79,5 +79,7 @@
 - A message that's on its way still arrives if its sender crashes or leaves, or its link is cut. It's
   lost if its receiver is down or away when it arrives, which `--trace` doesn't show.
 - A step that's already in force, such as a second `crash`, does nothing. `restart` always reboots.
+- A script begins with `hives`, and a `link` comes after the hives that it names. If `layout`,
+  `silence` or `seed` is given twice, or a setting twice in one `network` line, the last one counts.
 - A script with a mistake is refused before any of it runs. A failed `settle` or `check` prints the
   table of scales, and the script goes on.

@@ -11,7 +11,8 @@ scales crash, restart and get carried away.
     tmp/apiary storm --scales 30 | tmp/apiary run  # invent random trouble, and play it
 
 The script and its seed decide the whole run, so to replay one, run it again. The exit code is 0 if
-every `settle` and `check` passed, 1 if one didn't, and 2 for a bad script or option.
+every `settle` and `check` passed, 1 if one didn't, 2 for a bad script or option, and 101 if the log
+couldn't be written.
 
 ## The rules
 They're all in [src/scale.stet](src/scale.stet). A scale needs no clock, and keeps only a count of
@@ -34,14 +35,17 @@ yard may never settle. With no loss, delays of up to 108 seconds are safe in any
 in a row, the default silence covers 5 minutes, and `delay 3h` is covered by `silence 72h`. Rule 1
 in [NOTES.md](NOTES.md) has the formula.
 
-Short messages make large yards slow. These are rough simulated times for a grid, on a perfect
-network. They depend on its shape, and on which hive it is.
+Short messages make large yards slow. These are rough simulated times, with the default silence and
+a perfect network. They depend on a grid's shape, and on which hive it is.
 
 | Scales | A new weight is everywhere in | A crashed scale is gone everywhere in |
 |-:|-:|-:|
-| 24 | 13 minutes | 3 hours |
-| 100 | 1 hour | 18 hours |
-| 500 | 12 hours | 5 to 9 days |
+| grid of 24 | 13 minutes | 3 hours |
+| grid of 100 | 1 hour | 18 hours |
+| grid of 500 | 12 hours | 5 to 9 days |
+| mesh of 24 | 22 minutes | 7 hours |
+| mesh of 100 | 2 hours | 5 days |
+| mesh of 500 | 8 hours | 6 months |
 
 ## Scripts
 A script has one command on each line, and `#` starts a comment. Weights are in kilograms, to the
@@ -71,11 +75,13 @@ gram. Times look like `90s`, `15m`, `2h30m` or `3d`.
 The numbered rules are in [NOTES.md](NOTES.md).
 
 ### Proved of one scale
-These hold for any messages, in any order ([src/scale_claims.stet](src/scale_claims.stet)):
-- It never replaces a report with an older one, and never misses a newer one of another hive.
-- Until it restarts, another copy of a message changes no weight, whatever happened in between.
-- Until it restarts, stale gossip can't keep a hive in its average past the report's life, or bring
-  the hive back.
+These hold for any messages, in any order, until the scale restarts and forgets what it has heard
+([src/scale_claims.stet](src/scale_claims.stet)):
+- It never replaces a report with an older one, and never misses a newer one of another hive. A
+  report is newer if it's from a later boot, or a later wake of the same boot.
+- Another copy of a message changes no weight, whatever happened in between.
+- Reports that are no newer than the one it holds can't keep a hive in its average past that one's
+  life, or bring the hive back. A late report that's newer can, even if the hive has since left.
 - A fresh report with life left gets its hive counted at the new weight, if the message has no other
   report of that hive.
 - What it shows is the average, to the nearest gram and with a tie rounded up, of one weight for
@@ -86,13 +92,14 @@ These hold for any messages, in any order ([src/scale_claims.stet](src/scale_cla
 - Each report that it sends has used one more hop, and has exactly the life that was left plus the
   allowance. Its own report starts with the silence.
 - Within one round of wakes, it calls each neighbor with a hive's report or a newer one. That's
-  proved while it keeps running, for reports that have a hop left and either are its own or have
-  more than a round of life left.
+  proved if the report, and each newer one that arrives meanwhile, has a hop left and either is the
+  scale's own or has more than a round of life left.
 
 ### Proved of a whole yard
 A hive that's cut off drops out of every average on the other side, within the time in rule 4, and
 stays out while it's cut off ([src/scale_departure.stet](src/scale_departure.stet)). That holds for
-any layout, and whatever crashes, restarts, losses and repeats there are.
+any layout, and whatever crashes, restarts, losses and repeats there are. The proved time is much
+longer than the usual one: with no delay, it's 9 hours for a grid of 24, and 3 months for 500.
 
 The proof runs the real scales, but not the simulator. It assumes that a running scale wakes at
 least every 63 seconds, that there's a longest delay, that no message is forged or damaged, and that
@@ -106,9 +113,9 @@ all scales are told the same silence and yard size.
 - **Rule 1's limit on lateness.** It was worked out by hand, and isn't proved.
   [The worst case](src/lateness.tests), for rings of 2 to 33 scales with late and lost calls, holds
   at the limit, and fails with a minute less of silence. Random loss has no guarantee, and is tested
-  at 30%.
-- **The simulator and the commands,** which includes the timers, the faults, and the rising count of
-  boots that makes a restarted scale's reports newer.
+  at 30% with the default silence.
+- **The simulator and the commands,** which includes the timers, the faults, and raising a scale's
+  count of boots at each restart.
 - **That a run replays** (rule 7). The compiler also checks that playing a script uses no real clock
   and no unseeded chance.
 

@@ -54,7 +54,7 @@ pub type Scale {
   // The stamp of this scale's latest report.
   now: Stamp,
   // The newest report of each hive, including this scale's own. One that has expired is kept, since
-  // its stamp is what tells stale gossip from a real return.
+  // its stamp is what stops the same report, or an older one, from counting again.
   entries: Map<Id, Entry>,
 }
   // A scale always counts its own hive, so it always has an average to show.

@@ -109,8 +109,8 @@ pub fn repeats_are_harmless(take scale: Scale, message: Message, meanwhile: [Eve
   scale.counted() == before
 }
 
-// With nothing but stale gossip about a hive, it drops out when its report's life ends, and stays
-// out. Returns whether it's still counted after the events.
+// While a scale hears no newer report of a hive, that drops out when its report's life ends, and
+// stays out. Returns whether it's still counted after the events.
 pub fn outlasts_stale_gossip(take scale: Scale, id: Id, events: [Event]) -> Bool {
   proved require id != scale.setup.id and scale.entries.has(id)
   proved require every event in events { scale.is_stale_for(id, event) }
