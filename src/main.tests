@@ -149,3 +149,25 @@ test "an invented storm is the same each time, and the yard settles after it" wi
     expect run_command("run", input: invented.stdout).exit_code == 0
   })
 }
+
+test "a lone CR ends a comment, so the check after it runs" with scenarios {
+  stdout = """
+      0:00:00  NOT SETTLED:
+               scale  hive kg   shows   truth  state
+                   1   40.000  40.000  45.000  misses 2
+                   2   50.000  50.000  45.000  misses 1
+
+    """
+  with_tool(() => {
+    expect run_command("run", input: "hives 40 50 # two hives\rcheck\r")
+      == CommandResult { exit_code: 1, stdout }
+  })
+}
+
+test "a mistake's line number counts each kind of line ending once" with scenarios {
+  with_tool(() => {
+    scenarios.write_file("mixed.yard", "hives 40 50\r\nwait 5m # calm\rcheck\n\r\r\nread 3\n")
+    expect run_command("run mixed.yard")
+      == CommandResult { exit_code: 2, stderr: "apiary: line 6: no scale has that number\n" }
+  })
+}
