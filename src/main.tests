@@ -171,3 +171,48 @@ test "a mistake's line number counts each kind of line ending once" with scenari
       == CommandResult { exit_code: 2, stderr: "apiary: line 6: no scale has that number\n" }
   })
 }
+
+table Ending | chars: Str {
+  lf         | "\n"
+  cr_lf      | "\r\n"
+  cr         | "\r"
+}
+
+table Line     | source: Str {
+  empty        | ""
+  spaces       | " \t"
+  comment      | "# check"
+  failed_check | "check"
+  step         | "weigh 1 40"
+  noted_step   | "weigh 1 40 # as before"
+  mistake      | "read 3"
+}
+
+test "every line counts once, whichever way each is ended" (
+  first_ending: Ending,
+  lines: List<(Line, Ending)>,
+  unended: Line,
+) with scenarios {
+  var saved = "hives 40 50 # two hives{first_ending.chars}"
+  for (line, ending) in lines {
+    // An LF straight after a CR would make one ending of the two, and not an empty line.
+    if saved.ends_with("\r") and line == :empty and ending == :lf { saved.add(" ") }
+    saved.add("{line.source}{ending.chars}")
+  }
+
+  saved.add(unended.source)
+
+  body = lines.map(((line, _)) => line) + [unended]
+  with_line_feeds = "hives 40 50\n{body.map(line => line.source).join("\n")}"
+  with_tool(() => {
+    outcome = run_command("run", input: saved)
+    expect outcome == run_command("run", input: with_line_feeds)
+    if body.find(:mistake) is some(index) {
+      stderr = "apiary: line {index + 2}: no scale has that number\n"
+      expect outcome == CommandResult { exit_code: 2, stderr }
+    } else {
+      expect outcome.stdout.count("NOT SETTLED") == body.count(line => line == :failed_check)
+      expect outcome.exit_code == if body.has(:failed_check) { 1 } else { 0 }
+    }
+  })
+}
