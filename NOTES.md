@@ -56,6 +56,7 @@
 5. A scale that restarts or comes back is counted again, at the weight that it has now.
 6. A scale calls one neighbor when it wakes, and its messages stay short however large the yard is.
 7. The same script and seed always give the same run.
+8. A script gives the same output, mistakes and exit code, whichever line endings it was saved with.
 
 ## Other rules that a user would notice
 - The network never damages or forges a message.

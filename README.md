@@ -48,8 +48,9 @@ a perfect network. They depend on a grid's shape, and on which hive it is.
 | mesh of 500 | 8 hours | 6 months |
 
 ## Scripts
-A script has one command on each line, and `#` starts a comment. Weights are in kilograms, to the
-gram. Times look like `90s`, `15m`, `2h30m` or `3d`.
+A script has one command on each line, and `#` starts a comment. A line ends with LF, CR LF or a lone
+CR, and one script may mix them. Weights are in kilograms, to the gram. Times look like `90s`, `15m`,
+`2h30m` or `3d`.
 
 | Setup, which comes first | |
 |-|-|

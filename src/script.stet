@@ -42,7 +42,8 @@ data Draft {
 
 pub fn parse(source: Str) -> Script uses nothing {
   var draft = Draft {}, plan: Plan? = none, steps = List<Step>()
-  for index, line in source.lines() {
+  text = with_line_feeds(source)
+  for index, line in text.lines() {
     words = line.cut('#').0.words().list()
     if words.is_empty() { continue }
     {
@@ -62,6 +63,9 @@ pub fn parse(source: Str) -> Script uses nothing {
   finished = draft.plan() catch problem { fail Mistake { line_number: 1, problem } }
   Script { plan: finished, steps }
 }
+
+// Turns each line ending into an LF, since `lines` doesn't take a lone CR for one.
+fn with_line_feeds(source: Str) -> Text { source.replace("\r\n", "\n").replace("\r", "\n") }
 
 fn is_setup(command: Str) -> Bool { command is "hives" | "layout" | "link" | "silence" | "seed" }
 
