@@ -216,3 +216,120 @@ test "every line counts once, whichever way each is ended" (
     }
   })
 }
+
+fn expect_trace(input: Str, stdout: Str) {
+  with_tool(() => {
+    expect run_command("run --trace", input: input) == CommandResult { stdout }
+  })
+}
+
+test "a trace says that a call to a dead scale is lost" with scenarios {
+  input = """
+    hives 40 50
+    crash 2
+    wait 2m
+    """
+  stdout = """
+      0:00:00  crash 2
+      0:00:43    call from 1 to 2, reports on 1: takes 0s
+      0:00:43    call from 1 to 2, reports on 1: lost, scale 2 is down
+      0:01:41    call from 1 to 2, reports on 1: takes 0s
+      0:01:41    call from 1 to 2, reports on 1: lost, scale 2 is down
+
+    """
+  expect_trace(input, stdout)
+}
+
+test "a trace has a line for each copy of a call or a reply that finds its scale away"
+    with scenarios {
+  input = """
+    hives 40 50
+    network repeat 100% delay 5m
+    wait 1m
+    remove 2
+    wait 5m
+    read 1
+    read 2
+    """
+  stdout = """
+      0:00:00  network repeat 100% delay 5m
+      0:00:32    call from 2 to 1, reports on 2: takes 209s and 21s
+      0:00:43    call from 1 to 2, reports on 1: takes 280s and 280s
+      0:00:53    reply from 1 to 2, reports on 1: takes 24s and 13s
+      0:01:00  remove 2
+      0:01:06    reply from 1 to 2, reports on 1: lost, scale 2 is away
+      0:01:17    reply from 1 to 2, reports on 1: lost, scale 2 is away
+      0:01:31    call from 2 to 1, reports on 2: out of range
+      0:01:44    call from 1 to 2, reports on 1: out of range
+      0:02:28    call from 2 to 1, reports on 2: out of range
+      0:02:44    call from 1 to 2, reports on 1: out of range
+      0:03:28    call from 2 to 1, reports on 2: out of range
+      0:03:45    call from 1 to 2, reports on 1: out of range
+      0:04:01    reply from 1 to 2, reports on 1: out of range
+      0:04:27    call from 2 to 1, reports on 2: out of range
+      0:04:44    call from 1 to 2, reports on 1: out of range
+      0:05:23    call from 1 to 2, reports on 1: lost, scale 2 is away
+      0:05:23    call from 1 to 2, reports on 1: lost, scale 2 is away
+      0:05:25    call from 2 to 1, reports on 2: out of range
+      0:05:43    call from 1 to 2, reports on 1: out of range
+      0:06:00  scale 1 shows 45.000 kg, over 2 hives
+      0:06:00  scale 2 shows 50.000 kg, over 1 hive
+
+    """
+  expect_trace(input, stdout)
+}
+
+test "a scale that's both down and away is traced as down" with scenarios {
+  input = """
+    hives 40 50
+    network delay 5m
+    wait 1m
+    crash 1
+    crash 2
+    remove 2
+    wait 5m
+    """
+  stdout = """
+      0:00:00  network delay 5m
+      0:00:32    call from 2 to 1, reports on 2: takes 209s
+      0:00:43    call from 1 to 2, reports on 1: takes 261s
+      0:01:00  crash 1
+      0:01:00  crash 2
+      0:01:00  remove 2
+      0:04:01    call from 2 to 1, reports on 2: lost, scale 1 is down
+      0:05:04    call from 1 to 2, reports on 1: lost, scale 2 is down
+
+    """
+  expect_trace(input, stdout)
+}
+
+test "a call that's sent to a dead scale is heard if the scale restarts in time" with scenarios {
+  input = """
+    hives 40 50
+    network delay 5m
+    crash 2
+    wait 1m
+    crash 1
+    restart 2
+    network loss 100%
+    wait 5m
+    read 2
+    """
+  stdout = """
+      0:00:00  network delay 5m
+      0:00:00  crash 2
+      0:00:43    call from 1 to 2, reports on 1: takes 209s
+      0:01:00  crash 1
+      0:01:00  restart 2
+      0:01:00  network loss 100%
+      0:01:05    call from 2 to 1, reports on 2: lost
+      0:02:05    call from 2 to 1, reports on 2: lost
+      0:03:08    call from 2 to 1, reports on 2: lost
+      0:04:11    call from 2 to 1, reports on 2: lost
+      0:04:12    reply from 2 to 1, reports on 2: lost
+      0:05:08    call from 2 to 1, reports on 2: lost
+      0:06:00  scale 2 shows 45.000 kg, over 2 hives
+
+    """
+  expect_trace(input, stdout)
+}
