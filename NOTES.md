@@ -55,8 +55,10 @@
 
 5. A scale that restarts or comes back is counted again, at the weight that it has now.
 6. A scale calls one neighbor when it wakes, and its messages stay short however large the yard is.
-7. The same script and seed always give the same run.
+7. The same script and seed always give the same run, with or without `--trace`.
 8. A script gives the same output, mistakes and exit code, whichever line endings it was saved with.
+9. The trace accounts for every copy that reaches a scale: it's either heard, or logged as lost
+   exactly once, and never both.
 
 ## Other rules that a user would notice
 - The network never damages or forges a message.
@@ -78,7 +80,7 @@
   usually do no harm until they're several times as long. Any random `loss` goes past it in the end,
   since it sets no limit on how many calls are lost in a row.
 - A message that's on its way still arrives if its sender crashes or leaves, or its link is cut. It's
-  lost if its receiver is down or away when it arrives, which `--trace` doesn't show.
+  lost if its receiver is down or away when it arrives.
 - A step that's already in force, such as a second `crash`, does nothing. `restart` always reboots.
 - A script begins with `hives`, and a `link` comes after the hives that it names. If `layout`,
   `silence` or `seed` is given twice, or a setting twice in one `network` line, the last one counts.

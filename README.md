@@ -14,6 +14,9 @@ The script and its seed decide the whole run, so to replay one, run it again. Th
 every `settle` and `check` passed, 1 if one didn't, 2 for a bad script or option, and 101 if the log
 couldn't be written.
 
+`--trace` logs each message as it's sent. A copy that reaches a scale which is down or away gets
+another line when it arrives, such as `lost, scale 2 is away`. A scale that's both is called `down`.
+
 ## The rules
 They're all in [src/scale.stet](src/scale.stet). A scale needs no clock, and keeps only a count of
 its boots in flash.

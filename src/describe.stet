@@ -3,7 +3,7 @@ import unicode
 import ./hive { Id }
 import ./scale { Message, Scale }
 import ./truth { Group }
-import ./yard { Fate, Yard }
+import ./yard { Absence, Fate, Yard }
 
 // Writes seconds as hours, minutes and seconds, such as 26:05:00.
 pub fn clock(seconds: Int) -> Text {
@@ -49,17 +49,27 @@ pub fn survey(yard: Yard) -> Text {
   unicode.format_table(rows, [:right, :right, :right, :right])
 }
 
-// Says who sent a message, which hives it reports on, and what became of it.
+// Says what the network did with a message.
 pub fn transmission(message: Message, fate: Fate) -> Text {
-  ids = message.reports.map(report => report.id)
-  contents = if ids.is_empty() { "no reports" } else { "reports on {ranges(ids)}" }
   outcome: Text = match fate {
     :out_of_range => "out of range"
     :carried([]) => "lost"
     :carried(delays) => "takes {delays.map(delay => "{delay}s").join(" and ")}"
   }
 
-  "{message.kind.name} from {message.from} to {message.to}, {contents}: {outcome}"
+  "{heading(message)}: {outcome}"
+}
+
+// Says why a copy of a message was lost when it arrived.
+pub fn unheard(message: Message, absence: Absence) -> Text {
+  "{heading(message)}: lost, scale {message.to} is {absence.name}"
+}
+
+// Says who sent a message to whom, and which hives it reports on.
+fn heading(message: Message) -> Text {
+  ids = message.reports.map(report => report.id)
+  contents = if ids.is_empty() { "no reports" } else { "reports on {ranges(ids)}" }
+  "{message.kind.name} from {message.from} to {message.to}, {contents}"
 }
 
 // `members` is the group's ids. A scale may miss most of a large yard, so going through those one

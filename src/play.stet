@@ -4,7 +4,7 @@ import ./network { Seconds }
 import ./scale { Message }
 import ./script { Script }
 import ./truth
-import ./yard { Fate, Listener, Yard }
+import ./yard { Absence, Fate, Listener, Yard }
 
 // Returns whether every `settle` and `check` found the scales right. One that doesn't is reported,
 // and the script goes on.
@@ -39,6 +39,10 @@ type Tracer {}
 Tracer is Listener {
   fn overhear(self, now: Int, message: Message, fate: Fate) {
     log(now, "  {describe.transmission(message, fate)}")
+  }
+
+  fn note_unheard(self, now: Int, message: Message, absence: Absence) {
+    log(now, "  {describe.unheard(message, absence)}")
   }
 }
 

@@ -39,15 +39,21 @@ pub type Change =
 // What the network does with a message. `carried` has the delay of each copy that isn't lost.
 pub type Fate = out_of_range | carried(List<Seconds>)
 
-// Overhears each message as it's sent. It has no effect on the run.
+// Why a scale doesn't hear a copy that reaches it. One that's both down and away is `down`.
+pub type Absence = down | away
+
+// Overhears each message as it's sent, and notes each copy that arrives and isn't heard. It has no
+// effect on the run.
 pub port Listener {
   overhear(now: Int, message: Message, fate: Fate)
+  note_unheard(now: Int, message: Message, absence: Absence)
 }
 
 type Nobody {}
 
 Nobody is Listener {
   fn overhear(self, _now: Int, _message: Message, _fate: Fate) {}
+  fn note_unheard(self, _now: Int, _message: Message, _absence: Absence) {}
 }
 
 default Listener = Nobody {}
@@ -155,9 +161,12 @@ fn Yard.send(edit self, message: Message) {
 }
 
 fn Yard.deliver(edit self, message: Message) {
+  // A copy is heard or else noted, just once.
+  claim Scale.receive.calls.size + Listener.note_unheard.calls.size == 1
+
   edit stand = @stand(message.to)
-  if stand.is_away { return }
-  edit running = stand.scale else return
+  edit running = stand.scale else return Listener.note_unheard(@now, message, :down)
+  if stand.is_away { return Listener.note_unheard(@now, message, :away) }
   if running.receive(message) is some(reply) { @send(reply) }
 }
 

@@ -71,6 +71,8 @@ Recorder is Listener {
   fn overhear(edit self, now: Int, message: Message, fate: Fate) {
     @log.push(Overheard { now, message, fate })
   }
+
+  fn note_unheard(self, _now: Int, _message: Message, _absence: Absence) {}
 }
 
 fn Recorder.sent(self, kind: scale.Kind, from: Id) -> List<Overheard> {
