@@ -333,3 +333,11 @@ test "a call that's sent to a dead scale is heard if the scale restarts in time"
     """
   expect_trace(input, stdout)
 }
+
+test "a mesh that's too large is refused at its layout line" with scenarios {
+  input = "hives{" 9".repeat(2000)}\nlayout mesh\nhives 40\nread 1\n"
+  stderr = "apiary: line 2: a mesh can have at most 2,000 scales\n"
+  with_tool(() => {
+    expect run_command("run", input: input) == CommandResult { exit_code: 2, stderr }
+  })
+}
