@@ -12,6 +12,9 @@ pub fn Link.between(a: Id, b: Id) -> Link? {
 pub type Layout = row | ring | grid(columns: Id) | mesh
 
 pub fn Layout.links(self, yard_size: Id) -> Set<Link> {
+  // One line of a script asks for all of these, so there can't be more than fit easily in memory.
+  claim result.size <= 2_000_000
+
   var links = Set<Link>()
   for low in 1..yard_size {
     for high in @ahead_of(low, yard_size) {
