@@ -17,9 +17,6 @@
   only the least that it takes. With `silence 1h`, it takes 7 hours in a mesh of 24, and 5 days in a
   mesh of 100, since the allowance grows with a scale's neighbors. The alternative is for a scale to
   call only a few of those in range.
-- **Should a yard that's too large to simulate be refused?** It isn't. A mesh needs 2 GB of memory for
-  8,000 scales, and four times that for twice as many, so the largest would need about 140 GB. The
-  alternative is a limit on links, which the spec doesn't give.
 - **What's the true average when the yard is split?** Taken here as the average of the running
   scales that can reach each other, directly or through others. Each part has its own.
 - **Does a crashed scale's hive still count?** Taken here as no, once the silence has passed. Nobody
@@ -84,5 +81,8 @@
 - A step that's already in force, such as a second `crash`, does nothing. `restart` always reboots.
 - A script begins with `hives`, and a `link` comes after the hives that it names. If `layout`,
   `silence` or `seed` is given twice, or a setting twice in one `network` line, the last one counts.
+- A mesh's size is judged when the setup is finished, which is at the first command that isn't setup,
+  or else at the script's end. So later `hives` count, a mesh that a later `layout` replaces isn't
+  refused, and a mistake in a setup line is reported first. The refusal names the last `layout` line.
 - A script with a mistake is refused before any of it runs. A failed `settle` or `check` prints the
   table of scales, and the script goes on.

@@ -57,8 +57,8 @@ CR, and one script may mix them. Weights are in kilograms, to the gram. Times lo
 
 | Setup, which comes first | |
 |-|-|
-| `hives 41.2 38 45.5` | Adds hives, whose scales are numbered from 1. It may be repeated. |
-| `layout row`, `ring`, `grid COLUMNS` or `mesh` | Says which scales are neighbors. With no `layout` or `link`, it's a row. |
+| `hives 41.2 38 45.5` | Adds hives, whose scales are numbered from 1. It may be repeated, up to 65,535 hives in all. |
+| `layout row`, `ring`, `grid COLUMNS` or `mesh` | Says which scales are neighbors. With no `layout` or `link`, it's a row. A mesh can have at most 2,000 scales. |
 | `link A B` | Makes two scales neighbors. |
 | `silence TIME` | Sets the silence that means departure. The default is `1h`. |
 | `seed N` | Seeds the timers and the network. The default is 1. |

@@ -11,13 +11,31 @@ pub fn Link.between(a: Id, b: Id) -> Link? {
 // A grid is filled a row at a time, and its last row may be short. In a mesh, all hear all.
 pub type Layout = row | ring | grid(columns: Id) | mesh
 
+// A mesh's links grow with the square of its size, so it has a lower limit than the other layouts.
+const max_mesh_size = 2000
+
+pub fn Layout.can_hold(self, yard_size: Id) -> Bool {
+  self is not :mesh or yard_size <= max_mesh_size
+}
+
 pub fn Layout.links(self, yard_size: Id) -> Set<Link> {
+  proved require @can_hold(yard_size)
+
   // One line of a script asks for all of these, so there can't be more than fit easily in memory.
   claim result.size <= 2_000_000
 
   var links = Set<Link>()
   for low in 1..yard_size {
-    for high in @ahead_of(low, yard_size) {
+    invariant if self is :mesh {
+      2 * links.size <= (low - 1) * (2 * yard_size - low)
+    } else {
+      links.size <= 2 * (low - 1)
+    }
+
+    spec earlier = links.size
+    for done, high in @ahead_of(low, yard_size) {
+      invariant links.size <= earlier + done
+
       if high <= yard_size { links.add(Link { low, high }) }
     }
   }

@@ -16,6 +16,7 @@ pub table Problem | message: LogLine {
   unknown_command | "unknown command, or the wrong number of words for it"
   no_hives        | "a script has to begin with `hives` and their weights"
   too_many_hives  | "there are only 65,535 ids for scales"
+  oversized_mesh  | "a mesh can have at most 2,000 scales"
   late_setup      | "the yard has to be set up before anything happens to it"
   bad_weight      | "expected a weight from 0 to 1000000 kg, with at most 3 decimal places"
   bad_id          | "no scale has that number"
@@ -31,10 +32,12 @@ pub table Problem | message: LogLine {
 
 pub data Mistake { line_number: Int, problem: Problem }
 
+data LayoutLine { line_number: Int, shape: Layout }
+
 // The setup lines that have been read so far.
 data Draft {
   weights: List<Weight> = [],
-  shape: Layout? = none,
+  last_layout: LayoutLine? = none,
   links: Set<Link> = Set(),
   silence: Int = yard.default_silence,
   seed: u64 = yard.default_seed,
@@ -44,24 +47,24 @@ pub fn parse(source: Str) -> Script uses nothing {
   var draft = Draft {}, plan: Plan? = none, steps = List<Step>()
   text = with_line_feeds(source)
   for index, line in text.lines() {
+    line_number = index + 1
     words = line.cut('#').0.words().list()
     if words.is_empty() { continue }
+    if plan is none and not is_setup(words[0]) { plan = draft.plan(no_hives_line: line_number) }
     {
       if is_setup(words[0]) {
         if plan is not none { fail Problem.late_setup }
-        draft.add(words)
+        draft.add(words, line_number)
       } else {
-        if plan is none { plan = draft.plan() }
-        action = parse_action(words, plan else panic("it was just set"))
+        action = parse_action(words, plan else panic("the first step set it"))
         steps.push(Step { text: words.join(" "), action })
       }
     } catch problem {
-      fail Mistake { line_number: index + 1, problem }
+      fail Mistake { line_number, problem }
     }
   }
 
-  finished = draft.plan() catch problem { fail Mistake { line_number: 1, problem } }
-  Script { plan: finished, steps }
+  Script { plan: plan else draft.plan(no_hives_line: 1), steps }
 }
 
 // Turns each line ending into an LF, since `lines` doesn't take a lone CR for one.
@@ -69,10 +72,10 @@ fn with_line_feeds(source: Str) -> Text { source.replace("\r\n", "\n").replace("
 
 fn is_setup(command: Str) -> Bool { command is "hives" | "layout" | "link" | "silence" | "seed" }
 
-fn Draft.add(edit self, words: [Str]) {
+fn Draft.add(edit self, words: [Str], line_number: Int) {
   match words {
     ["hives", _, ..] => for word in words[1..] { @weights.push(parse_weight(word)) }
-    ["layout", ..] => @shape = parse_layout(words[1..])
+    ["layout", ..] => @last_layout = LayoutLine { line_number, shape: parse_layout(words[1..]) }
     ["link", a, b] => @links.add(parse_link(a, b, @weights.size))
     ["silence", span] => @silence = parse_silence(span)
     ["seed", number] => @seed = number.to_u64() else fail Problem.bad_seed
@@ -83,10 +86,20 @@ fn Draft.add(edit self, words: [Str]) {
   if @weights.size > hive.max_id { fail Problem.too_many_hives }
 }
 
-fn Draft.plan(self) -> Plan {
-  if @weights.is_empty() { fail Problem.no_hives }
-  links = match @shape {
-    some(shape) => shape.links(@weights.size).union(@links)
+// Judges the finished setup. `no_hives_line` is the line to blame if it's empty.
+fn Draft.plan(self, no_hives_line: Int) -> Plan {
+  if @weights.is_empty() {
+    fail Mistake { line_number: no_hives_line, problem: :no_hives }
+  }
+
+  links = match @last_layout {
+    some(LayoutLine { line_number, shape }) => {
+      if not shape.can_hold(@weights.size) {
+        fail Mistake { line_number, problem: :oversized_mesh }
+      }
+
+      shape.links(@weights.size).union(@links)
+    }
     none => if @links.is_empty() { Layout.row.links(@weights.size) } else { @links }
   }
 

@@ -61,7 +61,33 @@ expect problem_with("hives" + " 1".repeat(65_532)) is none
 expect problem_with("hives" + " 1".repeat(65_533)) == :too_many_hives
 
 expect parse(each("", "show", "seed 1")) fails Mistake { line_number: 1, problem: :no_hives }
+expect parse("# A yard\n\nshow") fails Mistake { line_number: 3, problem: :no_hives }
 expect parse("hives 1\nshow\nhives 2") fails Mistake { line_number: 3, problem: :late_setup }
+
+fn hives(count: Size) -> Text { "hives" + " 9".repeat(count) }
+
+test "an oversized mesh is blamed on the last layout line, with or without steps" {
+  setup = each(
+    "{hives(2001)}\n\nlayout mesh",
+    "{hives(2001)}\nlayout {each("mesh", "row")}\nlayout mesh",
+    "{hives(2000)}\n# One more comes later.\nlayout mesh\nhives 9\nlink 1 2\nseed 2",
+  )
+  expect parse("{setup}\n{each("", "check", "dance", "check\nlayout row")}") fails Mistake {
+    line_number: 3,
+    problem: :oversized_mesh,
+  }
+}
+
+test "a mesh that a later layout replaces isn't refused" {
+  kept = "layout {each("row", "ring", "grid 256")}"
+  yard_size = each(2001, 65_535)
+  expect parse("{hives(yard_size)}\nlayout mesh\n{kept}") == parse("{hives(yard_size)}\n{kept}")
+}
+
+expect parse("{hives(2001)}\nlayout mesh\nseed x") fails Mistake {
+  line_number: 3,
+  problem: :bad_seed,
+}
 
 test "damaged text is read or refused, and never panics" (position: u16, inserted: Text) {
   whole = "hives 1 2.5 3\nlayout grid 2\nsilence 1h\nnetwork loss 5% delay 2m\ncut 1 2\nwait 1h"

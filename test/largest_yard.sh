@@ -20,7 +20,7 @@ play() {
 for_each_scale() { seq 2 65535 | sed "s/.*/$1/"; }
 
 # These are one long chain, a grid, a hub that hears all, and scales that are nearly all alone. A
-# mesh has too many links to hold at this size.
+# mesh is refused at this size, and has its own script.
 for layout in 'layout row' 'layout grid 256' "$(for_each_scale 'link 1 &')" 'link 1 2'; do
   play "$layout" 'wait 1m' 0
   play "$layout" show 0
