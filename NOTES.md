@@ -1,31 +1,7 @@
 # Notes
 
 ## Open questions about the spec
-- **How well do messages have to "get through"?** Taken here as the limit on lateness in rule 1. A
-  scale can't tell late news from silence, so any fixed silence has such a limit. Past it, a yard
-  that loses nothing may never settle: 24 scales in a row don't, with `delay 3h` and the default
-  silence. The cure is a longer `silence`, which also keeps departed hives longer. Should the scales
-  lengthen it by themselves? That would be a new design, and they don't. Loss does the same: with
-  the default silence, that row passed all of 1,000 checks at 50% loss, and failed 617 at 70%.
-- **May one fault upset the average for hours, on a perfect network?** Taken here as yes, if it sends
-  news on a detour that's longer than the silence. In a ring of 50, after `crash 1`, scale 2 drops
-  working hives for about 2 hours. It may also drop hive 1, and count it again for 13 hours when its
-  last report comes the long way round. `silence 8h` prevents both there. They were seen in rings of
-  33 or more, and not in smaller ones, grids or meshes. The alternative is a silence that's worked
-  out from the layout, which would keep departed hives longer.
-- **How soon does a departed hive have to go?** Taken here as the limit in rule 4, so the silence is
-  only the least that it takes. With `silence 1h`, it takes 7 hours in a mesh of 24, and 5 days in a
-  mesh of 100, since the allowance grows with a scale's neighbors. The alternative is for a scale to
-  call only a few of those in range.
-- **What's the true average when the yard is split?** Taken here as the average of the running
-  scales that can reach each other, directly or through others. Each part has its own.
-- **Does a crashed scale's hive still count?** Taken here as no, once the silence has passed. Nobody
-  can tell a dead scale from one that was carried away.
-- **May a scale remember anything across a crash?** Taken here as one number in flash, the count of
-  its boots, which it saves before it says anything. A scale whose flash is wiped needs a new id.
-- **Can the network repeat one message forever?** Taken here as no, though it may delay one for any
-  time. With no shared clock, a scale that has just restarted can't tell an old message from a new
-  one, so it may count a departed hive for one more report's life.
+None.
 
 ## Rules that must always hold
 1. Once the weights hold steady and messages get through, every scale shows the true average of the
@@ -58,7 +34,16 @@
    exactly once, and never both.
 
 ## Other rules that a user would notice
-- The network never damages or forges a message.
+- The silence is what the script sets. It doesn't adapt to late news, and isn't worked out from the
+  layout. Rule 4 is the promise of when a silent hive is gone, in a mesh too.
+- When the yard is split, each part has its own true average: that of the running scales that can
+  reach each other, directly or through others.
+- A crashed scale's hive stops counting, just like one that was carried away.
+- A scale keeps one number across a crash: the count of its boots, which it saves in flash before it
+  says anything. A scale whose flash is wiped needs a new id.
+- The network never damages or forges a message. It may delay one for any time, but doesn't repeat
+  one forever. A scale that has just restarted can't tell an old message from a new one, so it may
+  count a departed hive for one more report's life.
 - A scale's id, its neighbors and the size of the yard are fixed when it's installed. To have one
   join later, `crash` it at the start and `restart` it then. One that returns goes to its old place.
 - Ids go up to 65,535, weights from 0 to 1,000,000 kg, and one time in a script to 136 years.
@@ -69,8 +54,9 @@
   answers calls between them.
 - A working scale can drop out while messages are later than rule 1 allows, or for a while after a
   relay restarts, or a crash, a removal or a cut sends its news a much longer way round. It's counted
-  again when the news arrives. So `settle`, which stops at the first minute when all are right,
-  doesn't promise that they stay so. `wait` and `check` test that.
+  again when the news arrives.
+- `settle` stops at the first minute when all scales are right. `wait` and `check` test that they
+  stay so.
 - A departed hive that a scale has dropped is counted again if one of its last reports, which that
   scale hadn't heard, arrives late. Rule 4's limit still holds.
 - Rule 1's limit is for the worst luck, and a script may go past it without a warning. Random delays

@@ -36,7 +36,13 @@ its boots in flash.
 **The silence has to cover the network's lateness,** or working scales are taken for gone and the
 yard may never settle. With no loss, delays of up to 108 seconds are safe in any yard. For 24 scales
 in a row, the default silence covers 5 minutes, and `delay 3h` is covered by `silence 72h`. Rule 1
-in [NOTES.md](NOTES.md) has the formula.
+in [NOTES.md](NOTES.md) has the formula, and a script that goes past it gets no warning.
+
+**A long detour may upset the average for a while,** even on a perfect network, since the silence
+isn't worked out from the layout. In a ring of 50, after `crash 1`, scale 2 gets its news the long
+way round, and drops working hives for about 2 hours. It may also drop hive 1, and then count it
+again for 13 hours. `silence 8h` prevents both in that ring, though a longer silence also keeps
+departed hives longer.
 
 Short messages make large yards slow. These are rough simulated times, with the default silence and
 a perfect network. They depend on a grid's shape, and on which hive it is.

@@ -137,8 +137,8 @@ fn spells_of_counting(id: Id, seen: [truth.Group]) -> List<Bool> {
   spells
 }
 
-// NOTES.md puts this to the owner. Hive 1 comes back only if its last report set off the long way
-// round, as it does with this seed.
+// README.md warns of this. Hive 1 comes back only if its last report set off the long way round, as
+// it does with this seed.
 test "a detour longer than the silence drops a working hive and brings back a departed one" {
   hasty = beside_a_crash(silence: 60, seed: 1)
   expect spells_of_counting(50, hasty) == [true, false, true]
