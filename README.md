@@ -115,6 +115,12 @@ The proof runs the real scales, but not the simulator. It assumes that a running
 least every 63 seconds, that there's a longest delay, that no message is forged or damaged, and that
 all scales are told the same silence and yard size.
 
+### Proved of the simulator
+- Each copy of a message that it delivers is either given to a scale or reported as lost, once and
+  never both ([src/yard.stet](src/yard.stet)).
+- No `layout` makes more than 2 million links, and the program never starts on the links of a mesh
+  that's over its limit ([src/layout.stet](src/layout.stet)).
+
 ### Only tested
 - **That a yard settles on the true average and stays there** (rule 1), and that a scale which
   returns is counted everywhere (rule 5). Generated yards go through generated trouble, and are then
@@ -124,8 +130,11 @@ all scales are told the same silence and yard size.
   [The worst case](src/lateness.tests), for rings of 2 to 33 scales with late and lost calls, holds
   at the limit, and fails with a minute less of silence. Random loss has no guarantee, and is tested
   at 30% with the default silence.
-- **The simulator and the commands,** which includes the timers, the faults, and raising a scale's
-  count of boots at each restart.
+- **The rest of the simulator, and the commands.** That includes the timers, the faults, raising a
+  scale's count of boots at each restart, and which meshes are refused, at which line.
+- **That line endings make no difference** (rule 8), on generated scripts that mix them.
+- **That the trace logs the right copies as lost,** at the right time and for the right reason
+  (rule 9), and changes nothing else. [Generated scripts](src/play.tests) have each copy followed.
 - **That a run replays** (rule 7). The compiler also checks that playing a script uses no real clock
   and no unseeded chance.
 
