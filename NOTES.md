@@ -5,7 +5,8 @@ None.
 
 ## Rules that must always hold
 1. Once the weights hold steady and messages get through, every scale shows the true average of the
-   scales that it's connected to, and keeps showing it. Messages get through if, in seconds,
+   signed-in hives that it's connected to, and keeps showing it. If there are none, it shows no
+   average. Messages get through if, in seconds,
 
        lateness < 57 + 51 × shortest round + 57 × minutes of silence ÷ (scales − 1)
 
@@ -26,21 +27,27 @@ None.
 
        63 × minutes of silence + (scales − 1) × (63 × (2 × longest round + 3) + longest delay)
 
-5. A scale that restarts or comes back is counted again, at the weight that it has now.
+5. A signed-in hive whose scale restarts or comes back is counted again, at the weight that it has
+   now. Signing in counts as coming back.
 6. A scale calls one neighbor when it wakes, and its messages stay short however large the yard is.
 7. The same script and seed always give the same run, with or without `--trace`.
 8. A script gives the same output, mistakes and exit code, whichever line endings it was saved with.
 9. The trace accounts for every copy that reaches a scale: it's either heard, or logged as lost
    exactly once, and never both.
+10. The last press of a button wins. Until it restarts, a scale that has heard of a press never goes
+    back to anything from before it, however close together the presses, and however late or often
+    messages arrive.
+11. However often a button is pressed, rule 1 still holds for the other hives.
 
 ## Other rules that a user would notice
 - The silence is what the script sets. It doesn't adapt to late news, and isn't worked out from the
   layout. Rule 4 is the promise of when a silent hive is gone, in a mesh too.
-- When the yard is split, each part has its own true average: that of the running scales that can
-  reach each other, directly or through others.
+- When the yard is split, each part has its own true average: that of the signed-in hives on running
+  scales that can reach each other, directly or through others. A signed-out scale still joins them.
 - A crashed scale's hive stops counting, just like one that was carried away.
-- A scale keeps one number across a crash: the count of its boots, which it saves in flash before it
-  says anything. A scale whose flash is wiped needs a new id.
+- A scale keeps two things in flash, and saves each before it says anything: the count of its boots,
+  and whether it's signed out. So crashes, restarts, removals and returns don't sign a hive in or
+  out. A scale whose flash is wiped needs a new id.
 - The network never damages or forges a message. It may delay one for any time, but doesn't repeat
   one forever. A scale that has just restarted can't tell an old message from a new one, so it may
   count a departed hive for one more report's life.
@@ -49,9 +56,9 @@ None.
 - Ids go up to 65,535, weights from 0 to 1,000,000 kg, and one time in a script to 136 years.
 - An average that falls on half a gram is rounded up.
 - A scale that has just booted, or is out of range, shows the average of what it knows, which may be
-  only its own hive.
-- A scale notices a new weight at its next wake. Wakes are 57 to 63 seconds apart, and it hears and
-  answers calls between them.
+  only its own hive, or none if that's signed out.
+- A scale notices a new weight at its next wake or press. Wakes are 57 to 63 seconds apart, and it
+  hears and answers calls between them.
 - A working scale can drop out while messages are later than rule 1 allows, or for a while after a
   relay restarts, or a crash, a removal or a cut sends its news a much longer way round. It's counted
   again when the news arrives.
@@ -72,3 +79,21 @@ None.
   refused, and a mistake in a setup line is reported first. The refusal names the last `layout` line.
 - A script with a mistake is refused before any of it runs. A failed `settle` or `check` prints the
   table of scales, and the script goes on.
+- A press calls the neighbors lowest number first, about the page with the scale's own hive. These
+  are ordinary calls: they're answered, and can be lost, late, repeated or out of range. Even one
+  that takes 0s arrives only when the script next lets time pass, for which `wait 0s` is enough.
+- A press isn't a wake. It ages no report, and moves no timer or turn. Its calls do draw on the
+  run's one seeded generator, so the luck after it differs from that of a run without it.
+- Signed-in and signed-out reports fill a place on the page, travel and expire alike.
+- A `signout` or `signin` is logged before its calls are traced. One that's already in force is
+  logged, and neither weighs nor calls. On a down scale, either is only logged, as in
+  `signin 2: scale 2 is down`, even if it's already in force.
+- A scale that counts a signed-out hive `still counts` it. In the table, a running scale that's
+  signed out has `signed out, ` before its verdict and after any `away, `. A down one is just `down`.
+- With no hive to average, `read` prints `scale 2 shows no average`, the settled line has
+  `no average on scales 1-2` for that group, and the table has `-` under `shows` or `truth`.
+- The trace lists all of a message's reports, and then any signed-out ones, as in
+  `reports on 1-4 (2,4 signed out)`.
+- A roll changes nothing, leaves out its empty parts, and is quick in the largest yard. On a down
+  scale it prints `scale 3 is down`. `roll`, `signout` and `signin` refuse a bad number as `read` does.
+- The table's rows stay whole, however long.
