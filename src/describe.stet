@@ -1,6 +1,6 @@
 // Puts the state of a yard into words.
 import unicode
-import ./hive { Id }
+import ./hive { Id, Kilograms }
 import ./scale { Message, Scale }
 import ./truth { Group }
 import ./yard { Absence, Fate, Yard }
@@ -13,7 +13,8 @@ pub fn clock(seconds: Int) -> Text {
 // Says what the beekeeper sees on one scale.
 pub fn display(yard: Yard, id: Id) -> Text {
   running = yard.stand(id).scale else return "scale {id} is down"
-  "scale {id} shows {running.average()} kg, over {running.counted().size.with_noun("hive", "hives")}"
+  average = running.average() else return "scale {id} shows no average"
+  "scale {id} shows {average} kg, over {running.counted().size.with_noun("hive", "hives")}"
 }
 
 // Says what each group's scales show. They have to have settled, since it asks only one of each.
@@ -24,7 +25,8 @@ pub fn agreement(yard: Yard) -> Text {
     .map(group => {
       ids = group.keys()
       running = yard.stand(ids[0]).scale else panic("a group's scales are running")
-      "{running.average()} kg on {if ids.size == 1 { "scale" } else { "scales" }} {ranges(ids)}"
+      shown: Text = if running.average() is some(average) { "{average} kg" } else { "no average" }
+      "{shown} on {if ids.size == 1 { "scale" } else { "scales" }} {ranges(ids)}"
     })
     .join("; ")
 }
@@ -35,18 +37,22 @@ pub fn survey(yard: Yard) -> Text {
   var rows: List<List<Text>> =
     yard.stands.map(stand => ["{stand.setup.id}", "{stand.weight}", "-", "-", "down"])
   for group in truth.groups(yard) {
-    true_average = hive.average(group.values())
+    true_average = cell(hive.average(group.values()))
     members = runs_of(group.keys())
     for id, weight in group {
       stand = yard.stand(id)
       running = stand.scale else panic("a group's scales are running")
       state = "{if stand.is_away { "away, " } else { "" }}{verdict(running, group, members)}"
-      rows[id - 1] = ["{id}", "{weight}", "{running.average()}", "{true_average}", state]
+      rows[id - 1] = ["{id}", "{weight}", cell(running.average()), true_average, state]
     }
   }
 
   rows.insert(0, ["scale", "hive kg", "shows", "truth", "state"])
   unicode.format_table(rows, [:right, :right, :right, :right])
+}
+
+fn cell(average: Kilograms?) -> Text {
+  if average is some(shown) { "{shown}" } else { "-" }
 }
 
 // Says what the network did with a message.

@@ -10,20 +10,25 @@ pub type Kilograms = Decimal(3)
 // The upper limit is far beyond any hive, and only keeps a total from overflowing.
 pub type Weight = Kilograms where 0 <= it <= 1_000_000
 
-// Returns the average to the nearest gram.
-pub fn average(weights: [Weight]) -> Kilograms {
-  require weights.size > 0
+// A hive that's signed out doesn't count in any average, though its scale still gossips.
+pub type Status = signed_in | signed_out
+
+// Returns the average to the nearest gram, unless there's nothing to average.
+pub fn average(weights: [Weight]) -> Kilograms? {
   claim is_average(result, weights)
 
+  if weights.is_empty() { return none }
   Kilograms.units(weights.sum(weight => weight.units)).div(weights.size, :half_up)
 }
 
 // The answer is within half a gram of the total divided by the count, and a tie is rounded up.
-pub spec fn is_average(answer: Kilograms, weights: [Weight]) -> Bool {
-  error = answer.units * weights.size - weights.sum(weight => weight.units)
+pub spec fn is_average(answer: Kilograms?, weights: [Weight]) -> Bool {
+  shown = answer else return weights.is_empty()
+  error = shown.units * weights.size - weights.sum(weight => weight.units)
   weights.size > 0 and -weights.size < 2 * error <= weights.size
 }
 
+expect average([]) is none
 expect average([40, 41, 45]) == 42
 expect average([0, 0.001]) == 0.001
 expect average([0, 0, 0.001]) == 0

@@ -27,7 +27,7 @@ fn first_hives_stamp(call: Message) -> Stamp? {
 
 // Returns a scale whose next wake is its turn to pass on hive 1's news.
 fn about_to_call(setup: Setup) -> Scale {
-  var running = Scale.start(setup, 1, 40)
+  var running = Scale.start(setup, 1, 40, :signed_in)
   if setup.id == setup.yard_size { return running }
   for _ in 0..round_of(setup.neighbors.size, setup.yard_size) {
     var next = copy running

@@ -90,7 +90,7 @@ pub fn Model.expect_agreement(self, edit yard: Yard, spans: Int, span: u16) {
       expect running.counted() == expected
 
       total = expected.values().sum(weight => weight.units)
-      expect running.average().units == (2 * total + expected.size) / (2 * expected.size)
+      expect running.average()?.units == (2 * total + expected.size) / (2 * expected.size)
     }
 
     yard.run(span)

@@ -6,9 +6,12 @@
 //
 // A report counts for a limited number of wakes, and only a newer report starts that count again.
 // So a hive whose scale has gone silent drops out everywhere, without anyone announcing it.
+//
+// A report also says whether its hive is signed out. One that does is kept, passed on and expires
+// like any other, and is only left out of the average.
 part scale_claims, scale_departure
 
-import ./hive { Id, Kilograms, Weight }
+import ./hive { Id, Kilograms, Status, Weight }
 
 // A message carries one page of a scale's table. Page 0 is hives 1 to 16, and so on.
 pub const page_size = 16
@@ -37,14 +40,15 @@ pub data Report {
   id: Id,
   stamp: Stamp,
   weight: Weight,
+  status: Status,
   // How many times it has been sent, on its way here.
   hops: Int,
   // How many more wakes it counts for. This is relative, so that scales need no shared clock.
   life: Int,
 }
 
-// A report as a scale holds it. It counts until the holder reaches the wake `expires`.
-data Entry { stamp: Stamp, weight: Weight, hops: Int, expires: Int }
+// A report as a scale holds it. It lives until the holder reaches the wake `expires`.
+data Entry { stamp: Stamp, weight: Weight, status: Status, hops: Int, expires: Int }
 
 pub type Kind = call | reply
 pub data Message { kind: Kind, from: Id, to: Id, page: Page, reports: List<Report> }
@@ -53,39 +57,43 @@ pub type Scale {
   setup: Setup,
   // The stamp of this scale's latest report.
   now: Stamp,
+  status: Status,
   // The newest report of each hive, including this scale's own. One that has expired is kept, since
   // its stamp is what stops the same report, or an older one, from counting again.
   entries: Map<Id, Entry>,
 }
-  // A scale always counts its own hive, so it always has an average to show.
+  // A scale always has a live report of its own hive, so it counts that unless it's signed out.
   claim @entries.get(@setup.id) is some(own) and own.stamp == @now and own.expires > @now.wake
+  claim @entries.get(@setup.id) is some(own) and own.status == @status
   // Its own report starts out with all of its hops, and the silence for its life.
   claim @entries.get(@setup.id) is some(own) and own.hops == 0
   claim @life_left(@setup.id) == @setup.silence
   claim @now.wake >= 0
 
 // Starts a scale that knows only its own weight. `boot` has to be higher at each start, so the
-// caller keeps it in flash. Everything else may be lost in a crash.
-pub fn Scale.start(take setup: Setup, boot: Int, weight: Weight) -> Scale {
+// caller keeps it in flash, along with `status`. Everything else may be lost in a crash.
+pub fn Scale.start(take setup: Setup, boot: Int, weight: Weight, status: Status) -> Scale {
   claim every id: Id {
-    result.weight_of(id) == if id == old setup.id { some(weight) } else { none }
+    result.weight_of(id) == if id == old setup.id { counts_as(weight, status) } else { none }
   }
 
   claim result.now == Stamp { boot, wake: 0 } and result.setup == old setup
+  claim result.status == status
 
   // It holds no expired report either, which could make it refuse news.
   claim every id: Id { result.entries.has(id) == (id == old setup.id) }
 
   now = Stamp { boot, wake: 0 }
   var entries = Map<Id, Entry>()
-  entries[setup.id] = setup.own_entry(now, weight)
-  Scale { setup, now, entries }
+  entries[setup.id] = setup.own_entry(now, weight, status)
+  Scale { setup, now, status, entries }
 }
 
 // Records what the hive weighs now, and returns the call to send, unless there's nobody to call.
 pub fn Scale.wake(edit self, weight: Weight) -> Message? {
   claim @now.boot == old @now.boot and @now.wake == old @now.wake + 1
-  claim @weight_of(@setup.id) == weight and @setup == old @setup
+  claim @weight_of(@setup.id) == counts_as(weight, @status)
+  claim @status == old @status and @setup == old @setup
   claim every id: Id {
     id == @setup.id or @entries.get(id) == (old @entries).get(id)
   }
@@ -99,7 +107,7 @@ pub fn Scale.wake(edit self, weight: Weight) -> Message? {
   }
 
   @now.wake += 1
-  @entries[@setup.id] = @setup.own_entry(@now, weight)
+  @entries[@setup.id] = @setup.own_entry(@now, weight, @status)
   if @setup.neighbors.is_empty() { return none }
 
   (neighbor, page) = @setup.turn(@now.wake)
@@ -108,7 +116,7 @@ pub fn Scale.wake(edit self, weight: Weight) -> Message? {
 
 // Keeps whatever is news in a message. Returns the reply to send, if the message is a call.
 pub fn Scale.receive(edit self, message: Message) -> Message? {
-  claim @now == old @now and @setup == old @setup
+  claim @now == old @now and @status == old @status and @setup == old @setup
 
   // No news is missed, and an entry changes only by taking a newer report of the same hive.
   claim every report in message.reports { report.id == @setup.id or @has_seen(report) }
@@ -138,14 +146,14 @@ pub fn Scale.counted(self) -> Map<Id, Weight> {
 
   var weights = Map<Id, Weight>()
   for id, entry in @entries {
-    if entry.expires > @now.wake { weights[id] = entry.weight }
+    if entry.status == :signed_in and entry.expires > @now.wake { weights[id] = entry.weight }
   }
 
   weights
 }
 
-// Returns what the beekeeper reads on this scale.
-pub fn Scale.average(self) -> Kilograms {
+// Returns what the beekeeper reads on this scale, which is none if it counts no hive.
+pub fn Scale.average(self) -> Kilograms? {
   claim hive.is_average(result, @counted().values())
 
   hive.average(@counted().values())
@@ -153,8 +161,8 @@ pub fn Scale.average(self) -> Kilograms {
 
 fn Scale.hear(edit self, report: Report) {
   if not @is_news(report) { return }
-  Report { id, stamp, weight, hops, life } = report
-  @entries[id] = Entry { stamp, weight, hops, expires: @now.wake + life }
+  Report { id, stamp, weight, status, hops, life } = report
+  @entries[id] = Entry { stamp, weight, status, hops, expires: @now.wake + life }
 }
 
 // A scale takes nobody's word about its own hive.
@@ -185,18 +193,19 @@ fn Scale.message(self, kind: Kind, to: Id, page: Page) -> Message {
 
 // Returns what this scale would tell a neighbor about a hive, if anything.
 fn Scale.report_on(self, id: Id) -> Report? {
-  Entry { stamp, weight, hops, expires } = try @entries.get(id)
+  Entry { stamp, weight, status, hops, expires } = try @entries.get(id)
   if expires <= @now.wake { return none }
 
   // A scale takes a report only once, so one that has visited the whole yard has nowhere new to go.
   // Without this limit, scales that restart and forget could pass it round forever.
   if hops + 1 >= @setup.yard_size { return none }
 
-  Report { id, stamp, weight, hops: hops + 1, life: expires - @now.wake + @setup.allowance() }
+  life = expires - @now.wake + @setup.allowance()
+  Report { id, stamp, weight, status, hops: hops + 1, life }
 }
 
-fn Setup.own_entry(self, now: Stamp, weight: Weight) -> Entry {
-  Entry { stamp: now, weight, hops: 0, expires: now.wake + @silence }
+fn Setup.own_entry(self, now: Stamp, weight: Weight, status: Status) -> Entry {
+  Entry { stamp: now, weight, status, hops: 0, expires: now.wake + @silence }
 }
 
 // The life that a scale adds to each report that it sends. The next report of that hive may have to

@@ -1,5 +1,12 @@
-fn start(id: Id, neighbors: [Id], weight: Weight, boot: Int = 1, yard_size: Id = 3) -> Scale {
-  Scale.start(Setup { id, yard_size, neighbors: copy neighbors, silence: 10 }, boot, weight)
+fn start(
+  id: Id,
+  neighbors: [Id],
+  weight: Weight,
+  boot: Int = 1,
+  yard_size: Id = 3,
+  status: Status = :signed_in,
+) -> Scale {
+  Scale.start(Setup { id, yard_size, neighbors: copy neighbors, silence: 10 }, boot, weight, status)
 }
 
 fn Scale.call(edit self, weight: Weight) -> Message {
@@ -104,9 +111,36 @@ test "two scales that keep restarting can't pass a departed one back and forth f
 
 test "a scale takes nobody's word about its own hive" {
   var scale = start(1, [2], 10)
-  report = Report { id: 1, stamp: Stamp { boot: 9, wake: 9 }, weight: 99, hops: 2, life: 0 }
+  stamp = Stamp { boot: 9, wake: 9 }
+  report = Report { id: 1, stamp, weight: 99, status: each(Status.all), hops: 2, life: 0 }
   _ = scale.receive(Message { kind: :reply, from: 2, to: 1, page: 0, reports: [report] })
   expect scale.average() == 10
+}
+
+test "a signed-out scale on its own shows no average" {
+  var scale = start(1, [], 40, status: :signed_out)
+  expect scale.average() is none
+  expect scale.wake(41.5) is none
+  expect scale.average() is none
+}
+
+test "a signed-out hive counts nowhere, and its scale still relays and shows the others" {
+  var a = start(1, [2], 30), b = start(2, [1, 3], 40, status: :signed_out), c = start(3, [2], 80)
+  swap_news(edit a, 30, edit b)
+  swap_news(edit c, 80, edit b)
+  swap_news(edit a, 30, edit b)
+  expect a.average() == 55 and b.average() == 55 and c.average() == 55
+}
+
+test "a signed-out report is passed on, and expires when a signed-in one would" {
+  status = each(Status.all)
+  var a = start(1, [2], 10, status: status), b = start(2, [1], 40)
+  swap_news(edit a, 10, edit b)
+  for _ in 0..13 {
+    expect b.call(40).reports.first_where(report => report.id == 1)?.status == status
+  }
+
+  expect b.call(40).reports.map(report => report.id) == [2]
 }
 
 // A World that delivered nothing would keep its claims too. This one's limit is 1045 seconds.
@@ -121,10 +155,10 @@ test "a departed hive can be counted until a wake before the proved limit" {
     at: 0,
   })
 
-  world.boot(Setup { id: 1, yard_size: 2, neighbors: [2], silence: 10 }, 1, 30)
+  world.boot(Setup { id: 1, yard_size: 2, neighbors: [2], silence: 10 }, 1, 30, :signed_in)
   world.wake(1, 30)
   world.wait(100)
-  world.boot(Setup { id: 2, yard_size: 2, neighbors: [1], silence: 10 }, 1, 40)
+  world.boot(Setup { id: 2, yard_size: 2, neighbors: [1], silence: 10 }, 1, 40, :signed_in)
   world.deliver(0)
   for _ in 0..14 {
     world.wait(63)

@@ -4,7 +4,12 @@ part of scale
 
 // The weight that a hive counts for in this scale's average, if it counts at all.
 spec fn Scale.weight_of(self, id: Id) -> Weight? {
-  if @entries.get(id) is some(entry) and entry.expires > @now.wake { entry.weight } else { none }
+  entry = try @entries.get(id)
+  if entry.expires > @now.wake { counts_as(entry.weight, entry.status) } else { none }
+}
+
+spec fn counts_as(weight: Weight, status: Status) -> Weight? {
+  if status == :signed_out { none } else { weight }
 }
 
 spec fn Scale.has_seen(self, report: Report) -> Bool {
@@ -22,6 +27,7 @@ spec fn Scale.holds(self, report: Report) -> Bool {
   @entries.get(report.id) is some(entry)
     and entry.stamp == report.stamp
     and entry.weight == report.weight
+    and entry.status == report.status
     and entry.hops == report.hops
     and entry.expires == @now.wake + report.life
 }
@@ -41,18 +47,19 @@ spec fn Scale.is_honest(self, message: Message) -> Bool {
 
 spec fn page_of(id: Id) -> Int { (id - 1) / 16 }
 
-// The scale counts the hive, and its report has a hop left.
+// The hive's report has life and a hop left, whether or not it's signed out.
 spec fn Scale.has_news_of(self, id: Id) -> Bool {
   @entries.get(id) is some(entry) and @life_left(id) > 0 and entry.hops + 1 < @setup.yard_size
 }
 
-// The sender hasn't changed the report's stamp or its weight. Each sending uses up one hop, and
+// The sender hasn't changed the report's stamp, weight or status. Each sending uses up one hop, and
 // adds the allowance that README.md gives to the life that was left.
 spec fn Scale.may_pass_on(self, report: Report) -> Bool {
   @has_news_of(report.id)
     and @entries.get(report.id) is some(entry)
     and report.stamp == entry.stamp
     and report.weight == entry.weight
+    and report.status == entry.status
     and report.hops == entry.hops + 1
     and report.life == @life_left(report.id) + 2 * (@setup.round() + 1)
 }
@@ -110,11 +117,14 @@ pub fn repeats_are_harmless(take scale: Scale, message: Message, meanwhile: [Eve
 }
 
 // While a scale hears no newer report of a hive, that drops out when its report's life ends, and
-// stays out. Returns whether it's still counted after the events.
+// stays out. One that's signed out stays out from the start. Returns whether it's still counted
+// after the events.
 pub fn outlasts_stale_gossip(take scale: Scale, id: Id, events: [Event]) -> Bool {
   proved require id != scale.setup.id and scale.entries.has(id)
   proved require every event in events { scale.is_stale_for(id, event) }
-  claim result == (events.count(event => event is :wake(_)) < (old scale).life_left(id))
+  claim result
+    == ((old scale).entries[id].status == :signed_in
+      and events.count(event => event is :wake(_)) < (old scale).life_left(id))
 
   for at, event in events {
     invariant scale.setup == (old scale).setup
@@ -127,7 +137,8 @@ pub fn outlasts_stale_gossip(take scale: Scale, id: Id, events: [Event]) -> Bool
   scale.counted().has(id)
 }
 
-// A fresh report gets its hive counted at the new weight, whether or not it had been dropped.
+// A fresh report gets its hive counted at the new weight, whether or not it had been dropped or
+// signed out. If the report says that it's signed out, the hive is left out at once.
 pub fn returns_are_counted(take scale: Scale, message: Message, fresh: Report) -> Bool {
   proved require fresh.id != scale.setup.id and fresh.life > 0 and not scale.has_seen(fresh)
   proved require message.reports.has(fresh)
@@ -135,7 +146,8 @@ pub fn returns_are_counted(take scale: Scale, message: Message, fresh: Report) -
   claim result
 
   _ = scale.receive(message)
-  scale.counted().get(fresh.id) == fresh.weight
+  scale.counted().get(fresh.id)
+    == if fresh.status == :signed_in { some(fresh.weight) } else { none }
 }
 
 // News never gets stuck in a scale. Within one round of wakes, whatever it hears meanwhile, it

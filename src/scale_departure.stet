@@ -41,11 +41,11 @@ pub fn World.new(take departure: Departure) -> World { World { departure } }
 pub fn World.wait(edit self, seconds: Size) { @now += seconds }
 
 // Starts or restarts a scale.
-pub fn World.boot(edit self, take setup: Setup, boot: Int, weight: Weight) {
+pub fn World.boot(edit self, take setup: Setup, boot: Int, weight: Weight, status: Status) {
   proved require @departure.allows(setup)
 
   id = setup.id
-  @members[id] = Member { scale: Scale.start(setup, boot, weight), woke_at: @now }
+  @members[id] = Member { scale: Scale.start(setup, boot, weight, status), woke_at: @now }
 }
 
 pub fn World.wake(edit self, id: Id, weight: Weight) {

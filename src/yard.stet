@@ -138,7 +138,7 @@ pub fn Yard.is_in_range(self, a: Id, b: Id) -> Bool {
 fn Yard.boot(edit self, id: Id) {
   edit stand = @stand(id)
   stand.boots += 1
-  stand.scale = Scale.start(stand.setup, stand.boots, stand.weight)
+  stand.scale = Scale.start(stand.setup, stand.boots, stand.weight, :signed_in)
   timer = Event.timer(id, stand.boots)
   @schedule(@rng.between(1, wake_interval), timer)
 }

@@ -8,8 +8,11 @@ fn settled_row() -> Yard {
   yard
 }
 
-fn Yard.displays(self) -> Text {
-  @stands.map(stand => stand.scale.map(running => "{running.average()}") else "down").join(" ")
+fn Yard.displays(self) -> Text { @stands.map(stand => stand.display()).join(" ") }
+
+fn Stand.display(self) -> Text {
+  running = @scale else return "down"
+  if running.average() is some(average) { "{average}" } else { "-" }
 }
 
 // Makes a change, and returns what the scales show two hours later.
