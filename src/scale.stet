@@ -24,14 +24,16 @@ pub data Setup { id: Id, yard_size: Id, neighbors: List<Id>, silence: Silence }
 pub type Silence = Int where it >= 1
 
 // Orders one scale's reports. The count of boots comes first, so a report from after a restart is
-// newer than all those from before it.
-pub data Stamp { boot: Int, wake: Int }
+// newer than all those from before it. The count of presses orders those between two wakes.
+pub data Stamp { boot: Int, wake: Int, press: Int }
 
 Stamp is Ordered
 
 // The other claims take this order as given, so they'd still hold if the fields were swapped.
 claim every earlier: Stamp, later: Stamp {
-  if earlier.boot < later.boot or earlier.boot == later.boot and earlier.wake < later.wake {
+  if earlier.boot < later.boot
+      or earlier.boot == later.boot and earlier.wake < later.wake
+      or earlier.boot == later.boot and earlier.wake == later.wake and earlier.press < later.press {
     earlier < later
   }
 }
@@ -77,13 +79,13 @@ pub fn Scale.start(take setup: Setup, boot: Int, weight: Weight, status: Status)
     result.weight_of(id) == if id == old setup.id { counts_as(weight, status) } else { none }
   }
 
-  claim result.now == Stamp { boot, wake: 0 } and result.setup == old setup
+  claim result.now == Stamp { boot, wake: 0, press: 0 } and result.setup == old setup
   claim result.status == status
 
   // It holds no expired report either, which could make it refuse news.
   claim every id: Id { result.entries.has(id) == (id == old setup.id) }
 
-  now = Stamp { boot, wake: 0 }
+  now = Stamp { boot, wake: 0, press: 0 }
   var entries = Map<Id, Entry>()
   entries[setup.id] = setup.own_entry(now, weight, status)
   Scale { setup, now, status, entries }
@@ -112,6 +114,38 @@ pub fn Scale.wake(edit self, weight: Weight) -> Message? {
 
   (neighbor, page) = @setup.turn(@now.wake)
   @message(:call, neighbor, page)
+}
+
+// Signs the hive out or in, and records what it weighs now. Returns a call to each neighbor, since
+// the hive may be carried off before the next wake. If it's already so signed, this does nothing.
+pub fn Scale.press(edit self, status: Status, weight: Weight) -> List<Message> {
+  claim @status == status and @setup == old @setup
+
+  // It isn't a wake, so no report ages and no turn is skipped.
+  claim @now.boot == old @now.boot and @now.wake == old @now.wake
+  claim every id: Id {
+    id == @setup.id or @entries.get(id) == (old @entries).get(id)
+  }
+
+  claim if status == old @status {
+    identical(self, old self) and result.is_empty()
+  } else {
+    @now > old @now
+      and @weight_of(@setup.id) == counts_as(weight, status)
+      and result.map(call => call.to) == @setup.neighbors.sorted()
+  }
+
+  claim every call in result {
+    call.kind == :call and call.page == page_of(@setup.id) and @is_honest(call)
+  }
+
+  if status == @status { return [] }
+  @status = status
+  @now.press += 1
+  @entries[@setup.id] = @setup.own_entry(@now, weight, status)
+
+  own_page = (@setup.id - 1) / page_size
+  @setup.neighbors.sorted().map(neighbor => @message(:call, neighbor, own_page))
 }
 
 // Keeps whatever is news in a message. Returns the reply to send, if the message is a call.

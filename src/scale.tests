@@ -111,7 +111,7 @@ test "two scales that keep restarting can't pass a departed one back and forth f
 
 test "a scale takes nobody's word about its own hive" {
   var scale = start(1, [2], 10)
-  stamp = Stamp { boot: 9, wake: 9 }
+  stamp = Stamp { boot: 9, wake: 9, press: 9 }
   report = Report { id: 1, stamp, weight: 99, status: each(Status.all), hops: 2, life: 0 }
   _ = scale.receive(Message { kind: :reply, from: 2, to: 1, page: 0, reports: [report] })
   expect scale.average() == 10
@@ -141,6 +141,89 @@ test "a signed-out report is passed on, and expires when a signed-in one would" 
   }
 
   expect b.call(40).reports.map(report => report.id) == [2]
+}
+
+test "a press weighs the hive, and calls each neighbor in order about the hive's own page" {
+  (id, page): (Id, Page) = each((1, 0), (16, 0), (17, 1), (hive.max_id, 4095))
+  var scale = start(id, [40, 2, 9], 40, yard_size: hive.max_id, status: :signed_out)
+  calls = scale.press(:signed_in, 33)
+  expect calls.map(call => call.to) == [2, 9, 40]
+  for call in calls {
+    expect call.kind == :call and call.page == page
+    expect call.reports.map(report => (report.id, report.weight)) == [(id, 33)]
+  }
+
+  expect scale.average() == 33
+}
+
+test "a press that's already in force neither weighs nor calls" {
+  status = each(Status.all)
+  before = start(1, [2], 40, status: status)
+  var scale = copy before
+  expect scale.press(status, 99).is_empty() and scale == before
+}
+
+test "presses age no report, and move no turn" {
+  var a = start(1, [2], 10), b = start(2, [3, 1], 40, yard_size: 40)
+  swap_news(edit a, 10, edit b)
+  var unpressed = copy b
+  for _ in 0..20 {
+    for _ in 0..25 {
+      _ = b.press(:signed_out, 40)
+      _ = b.press(:signed_in, 40)
+    }
+
+    call = b.call(40)
+    usual = unpressed.call(40)
+    expect call.to == usual.to and call.page == usual.page
+    expect call.reports.map(report => report.life) == usual.reports.map(report => report.life)
+    expect b.counted() == unpressed.counted()
+  }
+}
+
+type Happening = press | wake | restart
+
+// Scale 1 has a new weight each time, so what scale 2 counts says which call it's going by.
+test "the last press wins, in whatever order and however often the calls arrive" (
+  story: List<Happening>,
+  arrivals: List<u8>,
+) {
+  var a = start(1, [2], 0), status = Status.signed_in, boot = 1
+  var calls: List<Message> = [a.call(0)], meanings: List<Weight?> = [0]
+  for at, happening in story {
+    weight: Weight = Kilograms(at + 1)
+    match happening {
+      :press => {
+        status = if status == :signed_in { :signed_out } else { :signed_in }
+        calls.append(a.press(status, weight))
+      }
+      :wake => calls.push(a.call(weight))
+      :restart => {
+        boot += 1
+        a = start(1, [2], weight, boot, status: status)
+        calls.push(a.call(weight))
+      }
+    }
+
+    meanings.push(if status == :signed_in { weight } else { none })
+  }
+
+  var b = start(2, [1], 40), latest = 0
+  for pick in arrivals {
+    at = Int(pick) % calls.size
+    latest = max(latest, at)
+    _ = b.receive(calls[at])
+    expect b.counted().get(1) == meanings[latest]
+  }
+}
+
+test "a sign-out that has expired still keeps out a late report from before it" {
+  var a = start(1, [2], 10), b = start(2, [1], 40)
+  late = a.call(10)
+  _ = b.receive(a.press(:signed_out, 10)[0])
+  for _ in 0..100 { _ = b.wake(40) }
+  _ = b.receive(late)
+  expect not b.counts(1)
 }
 
 // A World that delivered nothing would keep its claims too. This one's limit is 1045 seconds.

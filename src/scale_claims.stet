@@ -88,13 +88,14 @@ spec fn Setup.next_turn(self, wake: Int, position: Int, page: Int) -> Int {
 }
 
 // Anything that can happen to a scale while it keeps running.
-pub type Event = wake(Weight) | receive(Message)
+pub type Event = wake(Weight) | press(Status, Weight) | receive(Message)
 
 // Returns what the scale sends.
-fn Scale.undergo(edit self, event: Event) -> Message? {
+fn Scale.undergo(edit self, event: Event) -> List<Message> {
   match event {
-    :wake(weight) => @wake(weight)
-    :receive(message) => @receive(message)
+    :wake(weight) => if @wake(weight) is some(call) { [call] } else { [] }
+    :press(status, weight) => @press(status, weight)
+    :receive(message) => if @receive(message) is some(reply) { [reply] } else { [] }
   }
 }
 
@@ -170,8 +171,9 @@ pub fn news_is_passed_on(take scale: Scale, id: Id, position: Size, events: [Eve
     invariant scale.has_news_of(id) and scale.entries[id].stamp >= stamp
     invariant id == scale.setup.id or scale.entries[id].expires > turn
 
-    if scale.undergo(event) is some(sent) and sent.kind == :call and sent.to == neighbor {
-      if sent.reports.any(report => report.id == id and report.stamp >= stamp) { return true }
+    calls = scale.undergo(event).filter(sent => sent.kind == :call and sent.to == neighbor)
+    if calls.any(call => call.reports.any(report => report.id == id and report.stamp >= stamp)) {
+      return true
     }
   }
 
@@ -190,7 +192,7 @@ spec fn Scale.brings_only_lasting_news(self, id: Id, event: Event) -> Bool {
 
 spec fn Scale.is_stale_for(self, id: Id, event: Event) -> Bool {
   match event {
-    :wake(_) => true
+    :wake(_) | :press(_, _) => true
     :receive(message) => every report in message.reports { report.id != id or @has_seen(report) }
   }
 }

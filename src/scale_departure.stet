@@ -1,8 +1,9 @@
 // Proves of a whole yard that a hive which is cut off drops out, and by when. The program calls
 // none of this.
 //
-// A World runs the real scales, and leaves all else to its caller: who wakes or restarts when, and
-// which messages arrive, how often and in what order. Its claims hold after any series of calls.
+// A World runs the real scales, and leaves all else to its caller: who wakes, restarts or has its
+// button pressed when, and which messages arrive, how often and in what order. Its claims hold
+// after any series of calls.
 part of scale
 
 // A scale that hasn't woken for longer than this many seconds has crashed.
@@ -53,6 +54,13 @@ pub fn World.wake(edit self, id: Id, weight: Weight) {
   call = scale.wake(weight)
   @members[id] = Member { scale, woke_at: @now }
   if call is some(message) { @sent.push(Sent { message, at: @now }) }
+}
+
+pub fn World.press(edit self, id: Id, status: Status, weight: Weight) {
+  var scale = @running(id) else return
+  calls = scale.press(status, weight)
+  @members[id] = Member { scale, woke_at: @members[id].woke_at }
+  @sent.append(calls.map(message => Sent { message, at: @now }))
 }
 
 // Delivers a copy of the message that was sent in this position, unless it's too late or cut off.
