@@ -1,8 +1,8 @@
 // Puts the state of a yard into words.
 import unicode
-import ./hive { Id, Kilograms }
+import ./hive { Id, Kilograms, Weight }
 import ./scale { Message, Scale }
-import ./truth { Group }
+import ./truth
 import ./yard { Absence, Fate, Yard }
 
 // Writes seconds as hours, minutes and seconds, such as 26:05:00.
@@ -23,7 +23,7 @@ pub fn agreement(yard: Yard) -> Text {
   if groups.is_empty() { return "every scale is down" }
   groups
     .map(group => {
-      ids = group.keys()
+      ids = group.members
       running = yard.stand(ids[0]).scale else panic("a group's scales are running")
       shown: Text = if running.average() is some(average) { "{average} kg" } else { "no average" }
       "{shown} on {if ids.size == 1 { "scale" } else { "scales" }} {ranges(ids)}"
@@ -37,13 +37,15 @@ pub fn survey(yard: Yard) -> Text {
   var rows: List<List<Text>> =
     yard.stands.map(stand => ["{stand.setup.id}", "{stand.weight}", "-", "-", "down"])
   for group in truth.groups(yard) {
-    true_average = cell(hive.average(group.values()))
-    members = runs_of(group.keys())
-    for id, weight in group {
+    true_average = cell(hive.average(group.weights.values()))
+    signed_in = runs_of(group.weights.keys())
+    for id in group.members {
       stand = yard.stand(id)
       running = stand.scale else panic("a group's scales are running")
-      state = "{if stand.is_away { "away, " } else { "" }}{verdict(running, group, members)}"
-      rows[id - 1] = ["{id}", "{weight}", cell(running.average()), true_average, state]
+      away = if stand.is_away { "away, " } else { "" }
+      signed_out = if stand.status == :signed_out { "signed out, " } else { "" }
+      state = "{away}{signed_out}{verdict(running, group.weights, signed_in)}"
+      rows[id - 1] = ["{id}", "{stand.weight}", cell(running.average()), true_average, state]
     }
   }
 
@@ -78,13 +80,13 @@ fn heading(message: Message) -> Text {
   "{message.kind.name} from {message.from} to {message.to}, {contents}"
 }
 
-// `members` is the group's ids. A scale may miss most of a large yard, so going through those one
-// by one, for each scale, would take too long.
-fn verdict(scale: Scale, group: Group, members: [Run]) -> Text {
+// `real` is what the scale ought to count, and `real_ids` is its ids. A scale may miss most of a
+// large yard, so going through those one by one, for each scale, would take too long.
+fn verdict(scale: Scale, real: Map<Id, Weight>, real_ids: [Run]) -> Text {
   counted = scale.counted()
-  missing = without(members, counted.keys())
-  departed = counted.keys().filter(id => not group.has(id))
-  outdated = counted.keys().filter(id => group.get(id) is some(weight) and weight != counted[id])
+  missing = without(real_ids, counted.keys())
+  departed = counted.keys().filter(id => not real.has(id))
+  outdated = counted.keys().filter(id => real.get(id) is some(weight) and weight != counted[id])
 
   var faults = List<Text>()
   if not missing.is_empty() { faults.push("misses {list_runs(missing)}") }

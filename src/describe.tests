@@ -6,7 +6,13 @@ const yard_size = 20
 
 type SomeId = Int where 1 <= it <= yard_size
 type Minutes = Int where 0 <= it <= 15
-type Trouble = weigh(SomeId) | crash(SomeId) | restart(SomeId) | carry_away(SomeId)
+
+type Trouble =
+  | weigh(SomeId)
+  | crash(SomeId)
+  | restart(SomeId)
+  | carry_away(SomeId)
+  | press(SomeId, hive.Status)
 
 // Reads back the ids that follow these words in a row of the table. Each run has to be as long as
 // it can be, and in order.
@@ -36,6 +42,7 @@ test "the table names exactly the hives that each scale has wrong" (
       :crash(id) => :crash(id)
       :restart(id) => :restart(id)
       :carry_away(id) => :carry_away(id)
+      :press(id, status) => :press(id, status)
     }
 
     yard.run(minutes * 60)
@@ -49,11 +56,12 @@ test "the table names exactly the hives that each scale has wrong" (
   for id in ids {
     running = yard.stand(id).scale else continue
     counted = running.counted()
-    real = model.connected_to(id)
+    real = model.counted_by(id)
     expect ids_after("misses ", rows[id]) == ids.filter(n => real.has(n) and not counted.has(n))
     expect ids_after("counts ", rows[id]) == ids.filter(n => counted.has(n) and not real.has(n))
     expect ids_after("weight for ", rows[id])
       == ids.filter(n => counted.has(n) and real.has(n) and counted[n] != real[n])
     expect rows[id].ends_with("right") == (counted == real)
+    expect rows[id].contains("signed out, ") == model.is_signed_out(id)
   }
 }

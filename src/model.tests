@@ -3,6 +3,7 @@
 import ./hive { Id, Weight }
 import ./layout { Link }
 import ./network { Network }
+import ./truth
 import ./yard { Change, Plan, Yard }
 
 // How many wakes a scale takes to call each of its neighbors about each page.
@@ -21,6 +22,7 @@ pub type Model {
   down: Set<Id> = Set(),
   away: Set<Id> = Set(),
   cuts: Set<Link> = Set(),
+  signed_out: Set<Id> = Set(),
 }
 
 pub fn Model.new(take plan: Plan) -> Model { Model { weights: plan.weights, plan } }
@@ -35,6 +37,9 @@ pub fn Model.apply(edit self, change: Change) {
     :bring_back(id) => _ = @away.swap_remove(id)
     :cut(link) => _ = @cuts.add(link)
     :mend(link) => _ = @cuts.swap_remove(link)
+    :press(id, _) if @down.has(id) => {}
+    :press(id, :signed_out) => _ = @signed_out.add(id)
+    :press(id, :signed_in) => _ = @signed_out.swap_remove(id)
   }
 }
 
@@ -44,19 +49,35 @@ fn Model.hears(self, a: Id, b: Id) -> Bool {
   @plan.links.has(link) and not @cuts.has(link)
 }
 
-// Returns the weights that a running scale should count.
-pub fn Model.connected_to(self, id: Id) -> Map<Id, Weight> {
-  var found = Map<Id, Weight>(), to_visit: List<Id> = [id]
-  found[id] = @weights[id - 1]
+pub fn Model.is_signed_out(self, id: Id) -> Bool { @signed_out.has(id) }
+
+// Returns the scales that a running scale can reach, in order and including itself.
+fn Model.connected_to(self, id: Id) -> List<Id> {
+  var found = Set<Id>.of([id]), to_visit: List<Id> = [id]
   while to_visit.pop() is some(member) {
     for other in 1..=@weights.size {
       if found.has(other) or not @hears(member, other) { continue }
-      found[other] = @weights[other - 1]
+      found.add(other)
       to_visit.push(other)
     }
   }
 
-  found
+  found.keys().sorted()
+}
+
+// Returns the weights that a running scale should count.
+pub fn Model.counted_by(self, id: Id) -> Map<Id, Weight> {
+  signed_in = @connected_to(id).filter(other => not @signed_out.has(other))
+  Map.of(signed_in, other => (other, @weights[other - 1]))
+}
+
+// Compares what `settle` and `check` go by with the model.
+pub fn Model.expect_same_groups(self, yard: Yard) {
+  for group in truth.groups(yard) {
+    for id in group.members {
+      expect group.members == @connected_to(id) and group.weights == @counted_by(id)
+    }
+  }
 }
 
 // The round of each scale that has a neighbor.
@@ -82,12 +103,17 @@ fn Model.longest_timely_delay(self) -> Int {
 
 // Runs the yard in spans of this many seconds, and compares every scale with the model before each.
 pub fn Model.expect_agreement(self, edit yard: Yard, spans: Int, span: u16) {
-  groups = List.filled_by(@weights.size, index => @connected_to(index + 1))
+  groups = List.filled_by(@weights.size, index => @counted_by(index + 1))
   for _ in 0..spans {
     for index, expected in groups {
       expect (yard.stands[index].scale is none) == @down.has(index + 1)
       running = yard.stands[index].scale else continue
       expect running.counted() == expected
+
+      if expected.is_empty() {
+        expect running.average() is none
+        continue
+      }
 
       total = expected.values().sum(weight => weight.units)
       expect running.average()?.units == (2 * total + expected.size) / (2 * expected.size)

@@ -3,7 +3,6 @@ import ./hive { Id, Weight }
 import ./layout { Layout, Link }
 import ./model { Model }
 import ./network { Network, Percent }
-import ./truth
 import ./yard { Change, Plan, Yard }
 
 const hour = 3600
@@ -29,6 +28,7 @@ type Trouble =
   | restart(Pick)
   | carry_away(Pick)
   | cut(Pick)
+  | sign_out(Pick)
   | repair(Pick)
 
 type Story = List<(Trouble, Minutes)> where it.size <= 32
@@ -62,6 +62,11 @@ fn Trial.suffer(edit self, trouble: Trouble) {
       @apply(:cut(link))
       @repairs.push(:mend(link))
     }
+    :sign_out(pick) => {
+      id = id_for(pick, yard_size)
+      @apply(:press(id, :signed_out))
+      @repairs.push(:press(id, :signed_in))
+    }
     :repair(pick) => if not @repairs.is_empty() {
       @apply(@repairs.remove(Int(pick) % @repairs.size))
     }
@@ -93,7 +98,7 @@ fn Trial.expect_to_settle(edit self) {
   @apply(:network(Network { repeat: 20, delay: 60 }))
   @yard.run(@model.time_to_forget(delay: 60))
   @model.expect_agreement_up_to_the_edge(edit @yard)
-  for group in truth.groups(@yard) { expect group == @model.connected_to(group.keys()[0]) }
+  @model.expect_same_groups(@yard)
 }
 
 fn Trial.live_through(edit self, story: [(Trouble, Minutes)]) {

@@ -1,6 +1,6 @@
 // Puts generated yards through generated trouble, and checks the rules that must always hold. What
 // the scales should show comes from the plain model in model.tests.
-import ./hive { Id, Weight }
+import ./hive { Id, Status, Weight }
 import ./layout { Layout, Link }
 import ./model { Model }
 import ./network { Network, Percent }
@@ -24,6 +24,7 @@ type Trouble =
   | bring_back(SmallId)
   | cut(SmallId, SmallId)
   | mend(SmallId, SmallId)
+  | press(SmallId, Status)
 
 fn change_for(trouble: Trouble) -> Change? {
   match trouble {
@@ -35,6 +36,7 @@ fn change_for(trouble: Trouble) -> Change? {
     :bring_back(id) => :bring_back(id)
     :cut(a, b) => :cut(try Link.between(a, b))
     :mend(a, b) => :mend(try Link.between(a, b))
+    :press(id, status) => :press(id, status)
   }
 }
 
@@ -66,8 +68,7 @@ test "after any trouble, every scale settles on its group's true average and sta
   yard.run(6 * hour)
   model.expect_agreement(edit yard, spans: 30, span: 47)
   model.expect_agreement_up_to_the_edge(edit yard)
-
-  for group in truth.groups(yard) { expect group.all((id, _) => group == model.connected_to(id)) }
+  model.expect_same_groups(yard)
 }
 
 // Hive n weighs n kilograms.
@@ -89,6 +90,37 @@ test "no layout makes a working scale look silent, even with the shortest silenc
   yard.apply(:network(Network { delay: each(0, 60) }))
   expect truth.settle(edit yard, 24 * hour)
   expect_to_stay_settled(edit yard, 12)
+}
+
+type Presses = Int where 1 <= it <= 20
+type Pause = Int where 0 <= it <= 120
+
+// The silence is the shortest, and the delay is one that rule 1 allows in any yard.
+test "however often a button is pressed, every scale keeps counting the other hives" (
+  shape: Layout,
+  pressed: SmallId,
+  seed: u64,
+  bursts: List<(Presses, Pause)>,
+) {
+  var yard = numbered_yard(small_yard, shape, silence: 1, seed)
+  yard.apply(:network(Network { repeat: 50, delay: 108 }))
+  yard.run(2 * hour)
+  for (presses, pause) in bursts {
+    for _ in 0..presses {
+      is_in = yard.stand(pressed).status == :signed_in
+      yard.apply(:press(pressed, if is_in { :signed_out } else { :signed_in }))
+    }
+
+    yard.run(pause)
+    for stand in yard.stands {
+      counted = (stand.scale else panic("none crashed")).counted()
+      for id in 1..=small_yard {
+        expect id == pressed or counted.get(id) == hive.Kilograms(id)
+      }
+    }
+  }
+
+  expect truth.settle(edit yard, hour)
 }
 
 test "a network that stays bad causes no bias and no false departures" {
@@ -117,8 +149,8 @@ test "a departed scale drops out even if the others keep restarting and messages
 
 // Crashes scale 1 in a ring of 50, on a perfect network. Its neighbor, scale 2, then gets most of
 // its news the long way round. Returns what that scale counts at each minute of the next day.
-fn beside_a_crash(silence: Int, seed: u64) -> List<truth.Group> {
-  var yard = numbered_yard(50, :ring, silence, seed), seen = List<truth.Group>()
+fn beside_a_crash(silence: Int, seed: u64) -> List<Map<Id, Weight>> {
+  var yard = numbered_yard(50, :ring, silence, seed), seen = List<Map<Id, Weight>>()
   yard.run(72 * hour)
   yard.apply(:crash(1))
   for _ in 0..24 * 60 {
@@ -131,7 +163,7 @@ fn beside_a_crash(silence: Int, seed: u64) -> List<truth.Group> {
   seen
 }
 
-fn spells_of_counting(id: Id, seen: [truth.Group]) -> List<Bool> {
+fn spells_of_counting(id: Id, seen: [Map<Id, Weight>]) -> List<Bool> {
   var spells = seen.map(counted => counted.has(id))
   spells.dedup()
   spells

@@ -4,26 +4,31 @@ import ./hive { Id, Weight }
 import ./network { Seconds }
 import ./yard { Yard }
 
-// The real weights under running scales that can all reach each other.
-pub type Group = Map<Id, Weight>
+pub data Group {
+  // Running scales that can all reach each other, in order.
+  members: List<Id>,
+  // The real weights of their hives, apart from those that are signed out.
+  weights: Map<Id, Weight>,
+}
 
 // Puts each running scale in one group. There's just one, unless the yard is split.
 pub fn groups(yard: Yard) -> List<Group> {
   var found = List<Group>(), is_placed = Set<Id>()
   for stand in yard.stands {
     if stand.scale is none or is_placed.has(stand.setup.id) { continue }
-    members = graph.reachable([stand.setup.id], id => working_neighbors(yard, id))
-    is_placed.add_all(members)
-    found.push(Map.of(members.keys().sorted(), id => (id, yard.stand(id).weight)))
+    members = graph.reachable([stand.setup.id], id => working_neighbors(yard, id)).keys().sorted()
+    is_placed.extend(members)
+    signed_in = members.filter(id => yard.stand(id).status == :signed_in)
+    found.push(Group { members, weights: Map.of(signed_in, id => (id, yard.stand(id).weight)) })
   }
 
   found
 }
 
-// A scale is right if it counts exactly its group's hives, at their real weights. That's stricter
-// than showing the right average, which two mistakes could do by canceling out.
+// A scale is right if it counts exactly its group's signed-in hives, at their real weights. That's
+// stricter than showing the right average, which two mistakes could do by canceling out.
 pub fn is_right(yard: Yard, id: Id, group: Group) -> Bool {
-  yard.stand(id).scale is some(running) and running.counted() == group
+  yard.stand(id).scale is some(running) and running.counted() == group.weights
 }
 
 // Runs the yard a minute at a time, until every running scale is right or the time is up. Returns
@@ -37,7 +42,7 @@ pub fn settle(edit yard: Yard, limit: Seconds) -> Bool {
     // This waits for one scale at a time, since looking at them all costs more than the gossip
     // does. Those that it has passed may go wrong meanwhile, so it ends on a pass with no waiting.
     for group in expected {
-      for id, _ in group {
+      for id in group.members {
         while not is_right(yard, id, group) {
           if yard.now == deadline { return false }
           yard.run(min(60, deadline - yard.now))

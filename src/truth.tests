@@ -6,7 +6,7 @@ fn ring_of_six() -> Yard {
   Yard(Plan { weights: [10, 20, 30, 40, 50, 60], links: Layout.ring.links(6) })
 }
 
-fn members(yard: Yard) -> Text { "{groups(yard).map(group => group.keys())}" }
+fn members(yard: Yard) -> Text { "{groups(yard).map(group => group.members)}" }
 
 test "crashes, departures and cuts split the yard into groups" {
   var yard = ring_of_six()
@@ -16,6 +16,15 @@ test "crashes, departures and cuts split the yard into groups" {
   expect members(yard) == "[[1], [3, 4, 5], [6]]"
   yard.apply(:cut(Link { low: 3, high: 4 }))
   expect members(yard) == "[[1], [3], [4, 5], [6]]"
+}
+
+test "a signed-out scale holds its group together, and its weight is left out" {
+  var yard = ring_of_six()
+  for id in [1, 4] { yard.apply(:crash(id)) }
+  for id in [2, 3, 6] { yard.apply(:press(id, :signed_out)) }
+  yard.apply(:restart(1))
+  expect members(yard) == "[[1, 2, 3, 5, 6]]"
+  expect groups(yard)[0].weights == Map<Id, Weight>.of_pairs([(1, 10), (5, 50)])
 }
 
 test "the right average of the wrong weights isn't right" {

@@ -3,7 +3,7 @@
 // All chance comes from one seeded generator, and events at the same second happen in the order
 // that they were scheduled. So the same plan and the same changes always give the same run.
 import random
-import ./hive { Id, Weight }
+import ./hive { Id, Status, Weight }
 import ./layout { Link }
 import ./network { Network, Seconds }
 import ./scale { Message, Scale, Setup, Silence }
@@ -35,6 +35,7 @@ pub type Change =
   | bring_back(Id)
   | cut(Link)
   | mend(Link)
+  | press(Id, Status)  // signs the hive out or in, unless its scale is down
 
 // What the network does with a message. `carried` has the delay of each copy that isn't lost.
 pub type Fate = out_of_range | carried(List<Seconds>)
@@ -64,6 +65,7 @@ pub data Stand {
   weight: Weight,
   // The scale's flash, which is all that survives a crash.
   boots: Int = 0,
+  status: Status = :signed_in,
   // This is none while the scale is down.
   scale: Scale? = none,
   is_away: Bool = false,
@@ -111,6 +113,7 @@ pub fn Yard.apply(edit self, change: Change) {
     :bring_back(id) => @stand(id).is_away = false
     :cut(link) => _ = @cut_links.add(link)
     :mend(link) => _ = @cut_links.swap_remove(link)
+    :press(id, status) => @press(id, status)
   }
 }
 
@@ -138,7 +141,7 @@ pub fn Yard.is_in_range(self, a: Id, b: Id) -> Bool {
 fn Yard.boot(edit self, id: Id) {
   edit stand = @stand(id)
   stand.boots += 1
-  stand.scale = Scale.start(stand.setup, stand.boots, stand.weight, :signed_in)
+  stand.scale = Scale.start(stand.setup, stand.boots, stand.weight, stand.status)
   timer = Event.timer(id, stand.boots)
   @schedule(@rng.between(1, wake_interval), timer)
 }
@@ -149,6 +152,13 @@ fn Yard.wake(edit self, id: Id, boot: Int) {
   edit running = stand.scale else return
   if running.wake(stand.weight) is some(call) { @send(call) }
   @schedule(wake_interval + @rng.between(-timer_error, timer_error), :timer(id, boot))
+}
+
+fn Yard.press(edit self, id: Id, status: Status) {
+  edit stand = @stand(id)
+  edit running = stand.scale else return
+  stand.status = status
+  for call in running.press(status, stand.weight) { @send(call) }
 }
 
 // Range is only tested here, so a message can still arrive long after its sender has left.

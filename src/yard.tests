@@ -164,3 +164,33 @@ test "a crashed neighbor is counted for the silence that was chosen, and its all
   yard.run(63 * (minutes + 4) - 57 * (minutes + 1))
   expect yard.displays() == "30.000 down"
 }
+
+test "a hive stays signed out through crashes, restarts, removals and returns" {
+  var yard = settled_row()
+  expect yard.after(:press(2, :signed_out)) == "55.000 55.000 55.000"
+  expect yard.after(:carry_away(2)) == "30.000 - 80.000"
+  expect yard.after(:crash(2)) == "30.000 down 80.000"
+  expect yard.after(:press(2, :signed_in)) == "30.000 down 80.000"
+  expect yard.after(:restart(2)) == "30.000 - 80.000"
+  expect yard.after(:bring_back(2)) == "55.000 55.000 55.000"
+  expect yard.after(:press(2, :signed_in)) == "50.000 50.000 50.000"
+}
+
+test "a press moves no timer" {
+  var yard = settled_row()
+  timers = copy yard.agenda.unordered()
+  yard.apply(:press(2, :signed_out))
+  yard.run(0)
+  expect yard.displays() == "55.000 55.000 55.000"
+  expect yard.agenda.size == 3 and timers.all(timer => yard.agenda.unordered().has(timer))
+}
+
+test "a sign-out that nobody hears leaves the hive to the usual silence" {
+  var yard = settled_row()
+  yard.apply(:carry_away(3))
+  yard.apply(:press(3, :signed_out))
+  yard.run(hour / 2)
+  expect yard.displays() == "50.000 50.000 35.000"
+  yard.run(hour)
+  expect yard.displays() == "35.000 35.000 -"
+}
