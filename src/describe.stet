@@ -12,10 +12,12 @@ pub fn clock(seconds: Int) -> Text {
 
 // Says what the beekeeper sees on one scale.
 pub fn display(yard: Yard, id: Id) -> Text {
-  running = yard.stand(id).scale else return "scale {id} is down"
+  running = yard.stand(id).scale else return down(id)
   average = running.average() else return "scale {id} shows no average"
   "scale {id} shows {average} kg, over {running.counted().size.with_noun("hive", "hives")}"
 }
+
+pub fn down(id: Id) -> Text { "scale {id} is down" }
 
 // Says what each group's scales show. They have to have settled, since it asks only one of each.
 pub fn agreement(yard: Yard) -> Text {
@@ -73,11 +75,14 @@ pub fn unheard(message: Message, absence: Absence) -> Text {
   "{heading(message)}: lost, scale {message.to} is {absence.name}"
 }
 
-// Says who sent a message to whom, and which hives it reports on.
+// Says who sent a message to whom, which hives it reports on, and which of those are signed out.
 fn heading(message: Message) -> Text {
   ids = message.reports.map(report => report.id)
   contents = if ids.is_empty() { "no reports" } else { "reports on {ranges(ids)}" }
-  "{message.kind.name} from {message.from} to {message.to}, {contents}"
+  signed_out =
+    message.reports.filter(report => report.status == :signed_out).map(report => report.id)
+  note: Text = if signed_out.is_empty() { "" } else { " ({ranges(signed_out)} signed out)" }
+  "{message.kind.name} from {message.from} to {message.to}, {contents}{note}"
 }
 
 // `real` is what the scale ought to count, and `real_ids` is its ids. A scale may miss most of a

@@ -341,3 +341,101 @@ test "a mesh that's too large is refused at its layout line" with scenarios {
     expect run_command("run", input: input) == CommandResult { exit_code: 2, stderr }
   })
 }
+
+test "a signed-out scale relays, and shows the average of the others" with scenarios {
+  input = """
+    hives 40 10 50
+    wait 1h
+    signout 2
+    wait 1s
+    read 1
+    read 2
+    weigh 3 60
+    wait 1d
+    check
+    show
+    """
+  stdout = """
+      1:00:00  signout 2
+      1:00:01  scale 1 shows 45.000 kg, over 2 hives
+      1:00:01  scale 2 shows 45.000 kg, over 2 hives
+      1:00:01  weigh 3 60
+     25:00:01  settled: 50.000 kg on scales 1-3
+     25:00:01  the yard:
+               scale  hive kg   shows   truth  state
+                   1   40.000  50.000  50.000  right
+                   2   10.000  50.000  50.000  signed out, right
+                   3   60.000  50.000  50.000  right
+
+    """
+  with_tool(() => {
+    expect run_command("run", input: input) == CommandResult { stdout }
+  })
+}
+
+test "a press on a down scale only says so, even if it's already in force" with scenarios {
+  input = """
+    hives 40 50
+    crash 2
+    signin 2
+    signout 2
+    restart 2
+    read 2
+    signout 2
+    read 2
+    crash 2
+    show
+    """
+  stdout = """
+      0:00:00  crash 2
+      0:00:00  signin 2: scale 2 is down
+      0:00:00  signout 2: scale 2 is down
+      0:00:00  restart 2
+      0:00:00  scale 2 shows 50.000 kg, over 1 hive
+      0:00:00  signout 2
+      0:00:00  scale 2 shows no average
+      0:00:00  crash 2
+      0:00:00  the yard:
+               scale  hive kg   shows   truth  state
+                   1   40.000  40.000  40.000  right
+                   2   50.000       -       -  down
+
+    """
+  with_tool(() => {
+    expect run_command("run", input: input) == CommandResult { stdout }
+  })
+}
+
+test "a trace lists a message's reports, and then the signed-out ones" with scenarios {
+  input = """
+    hives 10 20 30 40
+    link 1 2
+    link 2 3
+    link 2 4
+    signout 3
+    signout 4
+    wait 0s
+    signout 2
+    show
+    """
+  stdout = """
+      0:00:00  signout 3
+      0:00:00    call from 3 to 2, reports on 3 (3 signed out): takes 0s
+      0:00:00  signout 4
+      0:00:00    call from 4 to 2, reports on 4 (4 signed out): takes 0s
+      0:00:00    reply from 2 to 3, reports on 2: takes 0s
+      0:00:00    reply from 2 to 4, reports on 2-3 (3 signed out): takes 0s
+      0:00:00  signout 2
+      0:00:00    call from 2 to 1, reports on 2-4 (2-4 signed out): takes 0s
+      0:00:00    call from 2 to 3, reports on 2-4 (2-4 signed out): takes 0s
+      0:00:00    call from 2 to 4, reports on 2-4 (2-4 signed out): takes 0s
+      0:00:00  the yard:
+               scale  hive kg   shows   truth  state
+                   1   10.000  10.000  10.000  right
+                   2   20.000       -  10.000  signed out, misses 1
+                   3   30.000  20.000  10.000  signed out, misses 1; still counts 2
+                   4   40.000  20.000  10.000  signed out, misses 1; still counts 2
+
+    """
+  expect_trace(input, stdout)
+}

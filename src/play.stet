@@ -14,9 +14,12 @@ pub fn play(script: Script) -> Bool uses Console, Listener {
   var yard = Yard(script.plan), all_passed = true
   for step in script.steps {
     match step.action {
+      :change(:press(id, _)) if yard.stand(id).scale is none => {
+        log(yard.now, "{step.text}: {describe.down(id)}")
+      }
       :change(change) => {
+        log(yard.now, step.text)  // This comes first, since a press's calls may be traced.
         yard.apply(change)
-        log(yard.now, step.text)
       }
       :wait(span) => yard.run(span)
       :settle(limit) => if not settle(edit yard, limit) { all_passed = false }

@@ -43,7 +43,7 @@ fn Traced.times_due(self) -> List<Int> {
 
 type SomeId = Int where 1 <= it <= 3
 type Span = Int where 0 <= it <= 300
-type Order = crash | restart | remove | bring_back
+type Order = crash | restart | remove | bring_back | signout | signin
 
 type Trouble =
   | scale(Order, SomeId)
@@ -74,6 +74,7 @@ fn deafness(story: [(Trouble, Span)], id: Int, at: Int) -> Text? {
         :restart => is_down = false
         :remove => is_away = true
         :bring_back => is_away = false
+        :signout | :signin => {}
       }
     }
   }

@@ -126,6 +126,8 @@ fn parse_change(words: [Str], plan: Plan) -> Change {
     ["restart", id] => :restart(parse_id(id, yard_size))
     ["remove", id] => :carry_away(parse_id(id, yard_size))
     ["return", id] => :bring_back(parse_id(id, yard_size))
+    ["signout", id] => :press(parse_id(id, yard_size), :signed_out)
+    ["signin", id] => :press(parse_id(id, yard_size), :signed_in)
     ["cut", a, b] => :cut(parse_existing_link(a, b, plan))
     ["mend", a, b] => :mend(parse_existing_link(a, b, plan))
     else => fail Problem.unknown_command
