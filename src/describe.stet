@@ -1,7 +1,7 @@
 // Puts the state of a yard into words.
 import unicode
 import ./hive { Id, Kilograms, Weight }
-import ./scale { Message, Scale }
+import ./scale { Message, Scale, Standing }
 import ./truth
 import ./yard { Absence, Fate, Yard }
 
@@ -15,6 +15,30 @@ pub fn display(yard: Yard, id: Id) -> Text {
   running = yard.stand(id).scale else return down(id)
   average = running.average() else return "scale {id} shows no average"
   "scale {id} shows {average} kg, over {running.counted().size.with_noun("hive", "hives")}"
+}
+
+// Says what one scale knows of each hive in the yard. Those that it hasn't heard of are found by
+// runs, since they may be nearly all of a large yard.
+pub fn roll(yard: Yard, id: Id) -> Text {
+  running = yard.stand(id).scale else return down(id)
+  standings = running.roll()
+  heard = standings.keys()
+
+  var parts = List<Text>()
+  for standing in [Standing.counted, :signed_out, :silent] {
+    ids = heard.filter(other => standings[other] == standing)
+    if not ids.is_empty() { parts.push("{label(standing)} {ranges(ids)}") }
+  }
+
+  not_heard = without([Run { first: 1, last: yard.stands.size }], heard)
+  if not not_heard.is_empty() { parts.push("not heard {list_runs(not_heard)}") }
+  "scale {id}: {parts.join("; ")}"
+}
+
+table label(standing: Standing) -> Str {
+  :counted    => "counted"
+  :signed_out => "signed out"
+  :silent     => "silent"
 }
 
 pub fn down(id: Id) -> Text { "scale {id} is down" }

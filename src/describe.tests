@@ -14,8 +14,8 @@ type Trouble =
   | carry_away(SomeId)
   | press(SomeId, hive.Status)
 
-// Reads back the ids that follow these words in a row of the table. Each run has to be as long as
-// it can be, and in order.
+// Reads back the ids that follow these words in a roll or a row of the table. Each run has to be as
+// long as it can be, and in order.
 fn ids_after(words: Str, row: Str) -> List<Int> {
   var ids = List<Int>()
   rest = row.cut_text(words).1 else return ids
@@ -29,12 +29,9 @@ fn ids_after(words: Str, row: Str) -> List<Int> {
   ids
 }
 
-test "the table names exactly the hives that each scale has wrong" (
-  seed: u64,
-  story: List<(Trouble, Minutes)>,
-) {
+fn live_through(story: [(Trouble, Minutes)], seed: u64, silence: Int) -> (Model, Yard) {
   weights = List<hive.Weight>.filled(yard_size, 40)
-  var model = Model(Plan { weights, links: Layout.grid(4).links(yard_size), seed })
+  var model = Model(Plan { weights, links: Layout.grid(4).links(yard_size), silence, seed })
   var yard = Yard(model.plan)
   for (trouble, minutes) in story {
     change: Change = match trouble {
@@ -50,6 +47,14 @@ test "the table names exactly the hives that each scale has wrong" (
     yard.apply(change)
   }
 
+  (model, yard)
+}
+
+test "the table names exactly the hives that each scale has wrong" (
+  seed: u64,
+  story: List<(Trouble, Minutes)>,
+) {
+  (model, yard) = live_through(story, seed, silence: 60)
   table_text = survey(yard)
   rows = table_text.lines()
   ids = List<Id>.filled_by(yard_size, index => index + 1)
@@ -63,5 +68,27 @@ test "the table names exactly the hives that each scale has wrong" (
       == ids.filter(n => counted.has(n) and real.has(n) and counted[n] != real[n])
     expect rows[id].ends_with("right") == (counted == real)
     expect rows[id].contains("signed out, ") == model.is_signed_out(id)
+  }
+}
+
+test "a roll has each hive in one part, and leaves out the empty parts" (
+  seed: u64,
+  story: List<(Trouble, Minutes)>,
+) {
+  (_, yard) = live_through(story, seed, silence: 1)
+  ids = List<Id>.filled_by(yard_size, index => index + 1)
+  for id in ids {
+    running = yard.stand(id).scale else continue
+    line = roll(yard, id)
+    standings = running.roll()
+    expected = [
+      ("counted ", ids.filter(n => running.counted().has(n))),
+      ("signed out ", ids.filter(n => standings.get(n) == :signed_out)),
+      ("silent ", ids.filter(n => standings.get(n) == :silent)),
+      ("not heard ", ids.filter(n => not standings.has(n))),
+    ]
+    for (words, hives) in expected { expect ids_after(words, line) == hives }
+    expect expected.flat_map(((words, _)) => ids_after(words, line)).sorted() == ids
+    expect line.count("; ") + 1 == expected.count(((_, hives)) => not hives.is_empty())
   }
 }

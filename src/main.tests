@@ -439,3 +439,45 @@ test "a trace lists a message's reports, and then the signed-out ones" with scen
     """
   expect_trace(input, stdout)
 }
+
+test "a roll has its four parts in order, and a restart forgets them" with scenarios {
+  input = """
+    hives 41 42 43 44 45
+    layout mesh
+    crash 5
+    wait 1h
+    signout 2
+    remove 2
+    crash 3
+    wait 1d
+    roll 1
+    restart 4
+    wait 1h
+    roll 4
+    roll 3
+    read 4
+    """
+  stdout = """
+      0:00:00  crash 5
+      1:00:00  signout 2
+      1:00:00  remove 2
+      1:00:00  crash 3
+     25:00:00  scale 1: counted 1,4; signed out 2; silent 3; not heard 5
+     25:00:00  restart 4
+     26:00:00  scale 4: counted 1,4; not heard 2-3,5
+     26:00:00  scale 3 is down
+     26:00:00  scale 4 shows 42.500 kg, over 2 hives
+
+    """
+  with_tool(() => {
+    expect run_command("run", input: input) == CommandResult { stdout }
+  })
+}
+
+test "a bad number in a new step is refused before any of the script runs" with scenarios {
+  input = "hives 40 50\nsignout 2\nroll 1\n{each("signin", "signout", "roll")} 3\n"
+  stderr = "apiary: line 4: no scale has that number\n"
+  with_tool(() => {
+    expect run_command("run", input: input) == CommandResult { exit_code: 2, stderr }
+  })
+}

@@ -25,6 +25,7 @@ pub fn play(script: Script) -> Bool uses Console, Listener {
       :settle(limit) => if not settle(edit yard, limit) { all_passed = false }
       :check => if not settle(edit yard, 0) { all_passed = false }
       :read_scale(id) => log(yard.now, describe.display(yard, id))
+      :roll(id) => log(yard.now, describe.roll(yard, id))
       :show => show(yard, "the yard:")
     }
   }

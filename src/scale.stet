@@ -55,6 +55,9 @@ data Entry { stamp: Stamp, weight: Weight, status: Status, hops: Int, expires: I
 pub type Kind = call | reply
 pub data Message { kind: Kind, from: Id, to: Id, page: Page, reports: List<Report> }
 
+// What a scale makes of a hive that it has heard of.
+pub type Standing = counted | signed_out | silent
+
 pub type Scale {
   setup: Setup,
   // The stamp of this scale's latest report.
@@ -191,6 +194,25 @@ pub fn Scale.average(self) -> Kilograms? {
   claim hive.is_average(result, @counted().values())
 
   hive.average(@counted().values())
+}
+
+// Returns the standing of each hive that this scale has heard of since it booted, and of its own.
+pub fn Scale.roll(self) -> Map<Id, Standing> {
+  claim every id: Id { result.has(id) == @entries.has(id) }
+  claim every id: Id { (result.get(id) == :counted) == (@weight_of(id) is not none) }
+  claim every id, entry in @entries {
+    (result.get(id) == :signed_out) == (entry.status == :signed_out)
+  }
+
+  var standings = Map<Id, Standing>()
+  for id, entry in @entries {
+    standings[id] = match entry.status {
+      :signed_out => :signed_out
+      :signed_in => if entry.expires > @now.wake { :counted } else { :silent }
+    }
+  }
+
+  standings
 }
 
 fn Scale.hear(edit self, report: Report) {

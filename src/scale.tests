@@ -226,6 +226,20 @@ test "a sign-out that has expired still keeps out a late report from before it" 
   expect not b.counts(1)
 }
 
+test "when a report expires, a signed-in hive is silent and a signed-out one stays signed out" {
+  (status, before, after) = each(
+    (Status.signed_in, Standing.counted, Standing.silent),
+    (Status.signed_out, Standing.signed_out, Standing.signed_out),
+  )
+  var a = start(1, [2], 10, status: status), b = start(2, [1], 40)
+  swap_news(edit a, 10, edit b)
+  for wakes in 0..20 {
+    expect b.roll()
+      == Map<Id, Standing>.of_pairs([(1, if wakes < 14 { before } else { after }), (2, :counted)])
+    _ = b.wake(40)
+  }
+}
+
 // A World that delivered nothing would keep its claims too. This one's limit is 1045 seconds.
 test "a departed hive can be counted until a wake before the proved limit" {
   cut_off = Set<Id>.of([1])

@@ -6,7 +6,14 @@ import ./layout { Layout, Link }
 import ./network { Network, Percent, Seconds }
 import ./yard { Change, Plan }
 
-pub type Action = change(Change) | wait(Seconds) | settle(Seconds) | check | read_scale(Id) | show
+pub type Action =
+  | change(Change)
+  | wait(Seconds)
+  | settle(Seconds)
+  | check
+  | read_scale(Id)
+  | roll(Id)
+  | show
 
 // `text` is the line without its comment, for the log.
 pub data Step { text: Text, action: Action }
@@ -112,6 +119,7 @@ fn parse_action(words: [Str], plan: Plan) -> Action {
     ["settle", limit] => :settle(parse_time(limit))
     ["check"] => :check
     ["read", id] => :read_scale(parse_id(id, plan.weights.size))
+    ["roll", id] => :roll(parse_id(id, plan.weights.size))
     ["show"] => :show
     else => :change(parse_change(words, plan))
   }
