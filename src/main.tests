@@ -481,3 +481,211 @@ test "a bad number in a new step is refused before any of the script runs" with 
     expect run_command("run", input: input) == CommandResult { exit_code: 2, stderr }
   })
 }
+
+test "eight hives that are signed out and lifted are gone from the average in a second"
+    with scenarios {
+  input = """
+    hives 70 70 70 70 70 70 70 70
+    hives 36 37 38 39 40 41 35 36 37 38 39 40 41 35 36 37
+    hives 38 39 40 41 35 36 37 38 39 40 41 35 36 37 38 39
+    layout mesh
+    wait 6h
+    read 40
+    signout 1
+    remove 1
+    signout 2
+    remove 2
+    signout 3
+    remove 3
+    signout 4
+    remove 4
+    signout 5
+    remove 5
+    signout 6
+    remove 6
+    signout 7
+    remove 7
+    signout 8
+    remove 8
+    wait 1s
+    read 40
+    roll 40
+    """
+  stdout = """
+      6:00:00  scale 40 shows 44.350 kg, over 40 hives
+      6:00:00  signout 1
+      6:00:00  remove 1
+      6:00:00  signout 2
+      6:00:00  remove 2
+      6:00:00  signout 3
+      6:00:00  remove 3
+      6:00:00  signout 4
+      6:00:00  remove 4
+      6:00:00  signout 5
+      6:00:00  remove 5
+      6:00:00  signout 6
+      6:00:00  remove 6
+      6:00:00  signout 7
+      6:00:00  remove 7
+      6:00:00  signout 8
+      6:00:00  remove 8
+      6:00:01  scale 40 shows 37.938 kg, over 32 hives
+      6:00:01  scale 40: counted 9-40; signed out 1-8
+
+    """
+  with_tool(() => {
+    expect run_command("run", input: input) == CommandResult { stdout }
+  })
+}
+
+test "a hive stays signed out through a crash and a journey, and is weighed when signed in"
+    with scenarios {
+  input = """
+    hives 40 10 50
+    layout mesh
+    wait 1h
+    signout 2
+    remove 2
+    crash 2
+    signin 2
+    wait 1d
+    restart 2
+    return 2
+    wait 1h
+    check
+    roll 2
+    weigh 2 33.5
+    signin 2
+    wait 1s
+    read 1
+    check
+    """
+  stdout = """
+      1:00:00  signout 2
+      1:00:00  remove 2
+      1:00:00  crash 2
+      1:00:00  signin 2: scale 2 is down
+     25:00:00  restart 2
+     25:00:00  return 2
+     26:00:00  settled: 45.000 kg on scales 1-3
+     26:00:00  scale 2: counted 1,3; signed out 2
+     26:00:00  weigh 2 33.5
+     26:00:00  signin 2
+     26:00:01  scale 1 shows 41.167 kg, over 3 hives
+     26:00:01  settled: 41.167 kg on scales 1-3
+
+    """
+  with_tool(() => {
+    expect run_command("run", input: input) == CommandResult { stdout }
+  })
+}
+
+test "the last of several presses in one second wins, though calls are late and repeated"
+    with scenarios {
+  input = """
+    hives 40 10 50 20
+    layout mesh
+    wait 1h
+    network repeat 100% delay 30s
+    signout 2
+    signin 2
+    signout 2
+    crash 2
+    signout 4
+    signin 4
+    crash 4
+    wait 5m
+    roll 1
+    roll 3
+    read 1
+    """
+  stdout = """
+      1:00:00  network repeat 100% delay 30s
+      1:00:00  signout 2
+      1:00:00  signin 2
+      1:00:00  signout 2
+      1:00:00  crash 2
+      1:00:00  signout 4
+      1:00:00  signin 4
+      1:00:00  crash 4
+      1:05:00  scale 1: counted 1,3-4; signed out 2
+      1:05:00  scale 3: counted 1,3-4; signed out 2
+      1:05:00  scale 1 shows 36.667 kg, over 3 hives
+
+    """
+  with_tool(() => {
+    expect run_command("run", input: input) == CommandResult { stdout }
+  })
+}
+
+test "an unheard sign-out is left to the silence, and a group may have no average" with scenarios {
+  input = """
+    hives 40 50
+    wait 1h
+    remove 2
+    signout 2
+    wait 5m
+    read 2
+    check
+    wait 1d
+    check
+    roll 1
+    return 2
+    signout 1
+    wait 1h
+    check
+    roll 1
+    """
+  stdout = """
+      1:00:00  remove 2
+      1:00:00  signout 2
+      1:05:00  scale 2 shows 40.000 kg, over 1 hive
+      1:05:00  NOT SETTLED:
+               scale  hive kg   shows   truth  state
+                   1   40.000  45.000  40.000  still counts 2
+                   2   50.000  40.000       -  away, signed out, still counts 1
+     25:05:00  settled: 40.000 kg on scale 1; no average on scale 2
+     25:05:00  scale 1: counted 1; silent 2
+     25:05:00  return 2
+     25:05:00  signout 1
+     26:05:00  settled: no average on scales 1-2
+     26:05:00  scale 1: signed out 1-2
+
+    """
+  with_tool(() => {
+    expect run_command("run", input: input) == CommandResult { exit_code: 1, stdout }
+  })
+}
+
+test "a press is logged, and then its calls are traced, lowest neighbor first" with scenarios {
+  input = """
+    hives 40 10 50 20
+    link 2 4
+    link 2 3
+    link 1 2
+    crash 3
+    cut 2 4
+    signin 2
+    signout 2
+    signout 2
+    wait 1s
+    roll 1
+    roll 2
+    """
+  stdout = """
+      0:00:00  crash 3
+      0:00:00  cut 2 4
+      0:00:00  signin 2
+      0:00:00  signout 2
+      0:00:00    call from 2 to 1, reports on 2 (2 signed out): takes 0s
+      0:00:00    call from 2 to 3, reports on 2 (2 signed out): takes 0s
+      0:00:00    call from 2 to 4, reports on 2 (2 signed out): out of range
+      0:00:00  signout 2
+      0:00:00    reply from 1 to 2, reports on 1: takes 0s
+      0:00:00    call from 2 to 3, reports on 2 (2 signed out): lost, scale 3 is down
+      0:00:01  scale 1: counted 1; signed out 2; not heard 3-4
+      0:00:01  scale 2: counted 1; signed out 2; not heard 3-4
+
+    """
+  expect_trace(input, stdout)
+}
