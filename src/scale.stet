@@ -232,6 +232,7 @@ fn Scale.message(self, kind: Kind, to: Id, page: Page) -> Message {
   claim result.kind == kind and result.to == to and result.page == page and @is_honest(result)
 
   var reports = List<Report>()
+  reports.reserve(page_size)
   for offset in 0..page_size {
     invariant every id: Id {
       if page * page_size < id <= page * page_size + offset and @has_news_of(id) {
