@@ -151,6 +151,50 @@ pub fn returns_are_counted(take scale: Scale, message: Message, fresh: Report) -
     == if fresh.status == :signed_in { some(fresh.weight) } else { none }
 }
 
+// A neighbor that hears a press goes by it from then on, whatever arrives from before it. So a hive
+// that was signed out isn't counted again, and one that was signed in gets no older weight.
+pub fn last_press_wins(
+  take pressed: Scale,
+  status: Status,
+  weight: Weight,
+  take neighbor: Scale,
+  events: [Event],
+) -> Bool {
+  proved require status != pressed.status and pressed.setup.id != neighbor.setup.id
+  proved require pressed.setup.yard_size > 1 and not pressed.setup.neighbors.is_empty()
+  proved require if neighbor.entries.get(pressed.setup.id) is some(held) {
+    held.stamp <= pressed.now
+  }
+
+  proved require every event in events { pressed.is_up_to_date_with(event) }
+  claim result
+
+  id = pressed.setup.id
+  _ = neighbor.receive(pressed.press(status, weight)[0])
+  for event in events {
+    invariant neighbor.setup == (old neighbor).setup
+    invariant neighbor.entries.get(id) is some(held)
+      and held.stamp == pressed.now
+      and held.status == status
+      and held.weight == weight
+
+    _ = neighbor.undergo(event)
+  }
+
+  counted = neighbor.counted().get(id)
+  is_listed_out = neighbor.roll().get(id) == :signed_out
+  match status {
+    :signed_out => is_listed_out and counted is none
+    :signed_in => not is_listed_out and (counted is none or counted == weight)
+  }
+}
+
+// Each report of this scale's hive that the event brings is one that it could have made by now.
+spec fn Scale.is_up_to_date_with(self, event: Event) -> Bool {
+  :receive(message) = event else return true
+  every report in message.reports { report.id != @setup.id or report.stamp <= @now }
+}
+
 // News never gets stuck in a scale. Within one round of wakes, whatever it hears meanwhile, it
 // calls each neighbor with a hive's report or a newer one, if those have the life and the hops for
 // that.
