@@ -11,6 +11,14 @@ diff - out <<END
   0:00:00  scale 2000 shows 9.000 kg, over 1 hive
 END
 
+printf '%s\n' "$(hives 2000)" 'layout mesh' 'signout 2000' 'remove 2000' 'wait 0s' 'roll 1999' \
+  | "$PROGRAM" run > out
+diff - out <<END
+  0:00:00  signout 2000
+  0:00:00  remove 2000
+  0:00:00  scale 1999: counted 1999; signed out 2000; not heard 1-1998
+END
+
 # The limit on CPU time stops a program that starts on the links, before it has used much memory.
 printf '%s\n' "$(hives 65535)" 'layout mesh' 'read 1' > script
 code=0

@@ -27,13 +27,22 @@ for layout in 'layout row' 'layout grid 256' "$(for_each_scale 'link 1 &')" 'lin
   play "$layout" check 1
   play "$layout" 'settle 1s' 1
   for command in 'weigh & 40' 'crash &' 'restart &' 'remove &' 'return &' 'read &' 'cut 1 2' \
-    'mend 1 2' 'network loss 5%'; do
+    'mend 1 2' 'network loss 5%' 'signout &' 'signin &' 'roll &'; do
     play "$layout" "$(for_each_scale "$command")" 0
   done
 
   # With every scale on its own, the check passes.
   play "$layout" "$(for_each_scale 'remove &'; echo check)" 0
+
+  # So it does once every hive is signed out, and the calls have landed.
+  play "$layout" "$(for_each_scale 'signout &'; printf '%s\n' 'signout 1' 'wait 0s' check show)" 0
 done
 
 play 'layout grid 256' check 1
 grep -qx ' *300  *300.000  *300.000  32768.000  misses 1-299,301-65535' out
+
+play 'layout grid 256' "$(printf '%s\n' 'signout 300' 'wait 0s' 'roll 301')" 0
+grep -q 'scale 301: counted 301; signed out 300; not heard 1-299,302-65535$' out
+
+play "$(for_each_scale 'link 1 &')" "$(for_each_scale 'signout &'; echo 'wait 0s'; echo 'roll 1')" 0
+grep -q 'scale 1: counted 1; signed out 2-65535$' out
