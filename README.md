@@ -18,12 +18,12 @@ couldn't be written.
 another line when it arrives, such as `lost, scale 2 is away`. A scale that's both is called `down`.
 
 ## The rules
-They're all in [src/scale.stet](src/scale.stet). A scale needs no clock, and keeps only a count of
-its boots in flash.
+They're all in [src/scale.stet](src/scale.stet). A scale needs no clock, and keeps in flash only
+a count of its boots, and whether it's signed out.
 
 - **Keep the newest report of each hive, and average those.** A report is a weight, stamped by its
-  own scale with its counts of boots and wakes. Nothing is added to a running total, so a lost or
-  repeated message leaves no bias.
+  own scale with its counts of boots, wakes and presses. Nothing is added to a running total, so a
+  lost or repeated message leaves no bias.
 - **Wake about once a minute, weigh the hive, and call one neighbor.** The call and its reply each
   carry one page of the table, which is at most 16 reports. Neighbors and pages take turns.
 - **A report counts for a limited time:** an hour of silence by default, plus an allowance that each
@@ -32,6 +32,11 @@ its boots in flash.
 - **Stale gossip dies.** Only a newer stamp renews a report, and an expired one isn't passed on. A
   report can't be sent as many times as the yard has scales, so restarts can't keep it going round.
 - **A scale that returns has a newer stamp,** and takes its own place in the table again.
+- **A button signs the hive out or in.** Every hive starts signed in. One that's signed out doesn't
+  count, even on its own scale, which still wakes, relays, answers and shows the average of the
+  others. A press weighs the hive and calls every neighbor at once, so the hive can be lifted
+  straight away. The rest learn by gossip, and a sign-out that nobody hears leaves the hive to the
+  usual silence.
 
 **The silence has to cover the network's lateness,** or working scales are taken for gone and the
 yard may never settle. With no loss, delays of up to 108 seconds are safe in any yard. For 24 scales
@@ -75,11 +80,31 @@ CR, and one script may mix them. Weights are in kilograms, to the gram. Times lo
 | `weigh N KG` | Changes a hive's weight. |
 | `crash N`, `restart N` | Stops a scale, or boots it with its memory empty. |
 | `remove N`, `return N` | Carries a hive and its running scale out of range, or back. |
+| `signout N`, `signin N` | Presses a scale's button, to leave its hive out of the average or count it again. |
 | `cut A B`, `mend A B` | Blocks the link between two neighbors, or clears it. |
 | `wait TIME` | Lets time pass. |
-| `settle TIME` | Waits at most that long, until every running scale counts exactly the hives that it's connected to, at their real weights. |
+| `settle TIME` | Waits at most that long, until every running scale counts exactly the signed-in hives that it's connected to, at their real weights. |
 | `check` | Tests the same thing, without waiting. |
 | `read N`, `show` | Prints what one scale shows, or a table of them all beside the truth. |
+| `roll N` | Prints what one scale knows of each hive. |
+
+A roll puts each hive of the yard in one part, by the newest report that the scale holds:
+
+    scale 1: counted 1,4; signed out 2; silent 3; not heard 5
+
+| Part | |
+|-|-|
+| `counted` | It's in the average. |
+| `signed out` | The report says so, whether or not it has expired. |
+| `silent` | The report was signed in, and has expired. |
+| `not heard` | There's been no report since this scale booted. |
+
+**Scattered ids in a huge yard make the table very large.** `show`, and a failed `settle` or `check`,
+print every row whole, and only consecutive ids are shortened. With every other hive signed out in a
+new row of 8,000, the table takes about 300 MB of memory. That grows with the square of the yard.
+
+**Many presses at once in a large mesh take a lot of memory,** since each calls every scale. Signing
+out all of a mesh of 2,000 in one second takes 3 to 5 GB, or 0.5 GB with `wait 0s` after each.
 
 ## What's proved, and what's tested
 The numbered rules are in [NOTES.md](NOTES.md).
@@ -88,17 +113,25 @@ The numbered rules are in [NOTES.md](NOTES.md).
 These hold for any messages, in any order, until the scale restarts and forgets what it has heard
 ([src/scale_claims.stet](src/scale_claims.stet)):
 - It never replaces a report with an older one, and never misses a newer one of another hive. A
-  report is newer if it's from a later boot, or a later wake of the same boot.
+  report is newer if it's from a later boot, a later wake of the same boot, or a later press since
+  the same wake.
 - Another copy of a message changes no weight, whatever happened in between.
 - Reports that are no newer than the one it holds can't keep a hive in its average past that one's
   life, or bring the hive back. A late report that's newer can, even if the hive has since left.
-- A fresh report with life left gets its hive counted at the new weight, if the message has no other
-  report of that hive.
+- A fresh report with life left gets its hive counted at the new weight, or left out if it's signed
+  out, if the message has no other report of that hive.
 - What it shows is the average, to the nearest gram and with a tie rounded up, of one weight for
-  each hive that it counts.
+  each hive that it counts. It shows none just when it counts none.
+- It counts a hive just when the report that it holds is signed in and hasn't expired. Its roll has
+  each hive that it holds a report of as `counted`, `signed out` or `silent`, as described above.
+- A press makes a newer report, and calls each neighbor, lowest first, about the hive's own page. It
+  changes no other hive's report, ages none and moves no turn. One that's already in force changes
+  nothing, and nothing but a press signs a running scale out or in.
+- The last press wins (rule 10). Once it has heard a neighbor's press, nothing from before that
+  makes it count a hive that was signed out, or brings back an older weight or an older sign-out.
 - It calls one neighbor at each wake, if it has any, and answers each call about the same page.
-- A message has at most 16 reports. They're of exactly those hives on its page that the sender
-  counts and whose reports have a hop left, with their stamps and weights unchanged.
+- A message has at most 16 reports. They're of exactly those hives on its page whose reports have
+  life and a hop left, signed in or out, with their stamps, weights and status unchanged.
 - Each report that it sends has used one more hop, and has exactly the life that was left plus the
   allowance. Its own report starts with the silence.
 - Within one round of wakes, it calls each neighbor with a hive's report or a newer one. That's
@@ -108,8 +141,8 @@ These hold for any messages, in any order, until the scale restarts and forgets 
 ### Proved of a whole yard
 A hive that's cut off drops out of every average on the other side, within the time in rule 4, and
 stays out while it's cut off ([src/scale_departure.stet](src/scale_departure.stet)). That holds for
-any layout, and whatever crashes, restarts, losses and repeats there are. The proved time is much
-longer than the usual one: with no delay, it's 9 hours for a grid of 24, and 3 months for 500.
+any layout, and whatever crashes, restarts, presses, losses and repeats there are. The proved time is
+much longer than the usual one: with no delay, it's 9 hours for a grid of 24, and 3 months for 500.
 
 The proof runs the real scales, but not the simulator. It assumes that a running scale wakes at
 least every 63 seconds, that there's a longest delay, that no message is forged or damaged, and that
@@ -126,12 +159,15 @@ all scales are told the same silence and yard size.
   returns is counted everywhere (rule 5). Generated yards go through generated trouble, and are then
   compared with a [plain model](src/model.tests), on delays up to rule 1's limit. They have
   [6 scales](src/rules.tests), or [17 to 50](src/paged_yards.tests), or at most 20 in a mesh.
+- **That presses don't upset the other hives across a yard** (rule 11). Generated bursts of presses
+  are tried on [6 scales](src/rules.tests), with the shortest silence and delays of up to 108 seconds.
 - **Rule 1's limit on lateness.** It was worked out by hand, and isn't proved.
   [The worst case](src/lateness.tests), for rings of 2 to 33 scales with late and lost calls, holds
   at the limit, and fails with a minute less of silence. Random loss has no guarantee, and is tested
   at 30% with the default silence.
 - **The rest of the simulator, and the commands.** That includes the timers, the faults, raising a
-  scale's count of boots at each restart, and which meshes are refused, at which line.
+  scale's count of boots at each restart, keeping its sign-out in flash, the wording of a roll and
+  its `not heard` part, and which meshes are refused, at which line.
 - **That line endings make no difference** (rule 8), on generated scripts that mix them.
 - **That the trace logs the right copies as lost,** at the right time and for the right reason
   (rule 9), and changes nothing else. [Generated scripts](src/play.tests) have each copy followed.
