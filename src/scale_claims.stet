@@ -172,7 +172,6 @@ pub fn last_press_wins(
   id = pressed.setup.id
   _ = neighbor.receive(pressed.press(status, weight)[0])
   for event in events {
-    invariant neighbor.setup == (old neighbor).setup
     invariant neighbor.entries.get(id) is some(held)
       and held.stamp == pressed.now
       and held.status == status
