@@ -1,7 +1,12 @@
 # Notes
 
 ## Open questions about the spec
-None.
+- **Can a real spare be told one more thing when it's installed?** The ticket for `replace` lists its
+  number, neighbors and silence. It's also given an *installation number*, which has to be higher
+  than any that the stand has had. The date and time would do, so nothing is needed from the old
+  scale. Without it, two blank scales look alike, and a neighbor that gets a late message from each
+  can't tell which came last. Rules 2 and 10 would then break, so they were kept. A spare that's
+  given too low a number is ignored by each scale that has heard the old one, until that restarts.
 
 ## Rules that must always hold
 1. Once the weights hold steady and messages get through, every scale shows the true average of the
@@ -20,15 +25,15 @@ None.
      scales − 1 hops, the next one may wait a round of 63-second wakes and then be late. The old one
      gained at least 2 × round + 1 wakes there, which may take only 57 seconds each.
 2. A lost, late or repeated message leaves no mark on the average. An older weight never replaces a
-   newer one.
+   newer one. All that a replaced scale said is older than anything that its replacement says.
 3. No hive is counted twice.
 4. A scale that stays silent drops out of every average. Stale gossip can't keep it there forever,
    even when it goes round among scales that restart and forget. In seconds, it's gone within
 
        63 × minutes of silence + (scales − 1) × (63 × (2 × longest round + 3) + longest delay)
 
-5. A signed-in hive whose scale restarts or comes back is counted again, at the weight that it has
-   now. Signing in counts as coming back.
+5. A signed-in hive whose scale restarts, comes back or is replaced is counted again, at the weight
+   that it has now. Signing in counts as coming back.
 6. A scale calls one neighbor when it wakes, and its messages stay short however large the yard is.
 7. The same script and seed always give the same run, with or without `--trace`.
 8. A script gives the same output, mistakes and exit code, whichever line endings it was saved with.
@@ -36,8 +41,10 @@ None.
    exactly once, and never both.
 10. The last press of a button wins. Until it restarts, a scale that has heard of a press never goes
     back to anything from before it, however close together the presses, and however late or often
-    messages arrive.
+    messages arrive, and even if the scale was replaced between them.
 11. However often a button is pressed, rule 1 still holds for the other hives.
+12. `replace` touches one stand. The step changes nothing in any other scale, and the new scale gets
+    nothing from the old one's memory or flash.
 
 ## Other rules that a user would notice
 - The silence is what the script sets. It doesn't adapt to late news, and isn't worked out from the
@@ -47,7 +54,16 @@ None.
 - A crashed scale's hive stops counting, just like one that was carried away.
 - A scale keeps two things in flash, and saves each before it says anything: the count of its boots,
   and whether it's signed out. So crashes, restarts, removals and returns don't sign a hive in or
-  out. A scale whose flash is wiped needs a new id.
+  out. A scale whose flash is wiped has to be installed again, as a spare is.
+- A spare starts with blank flash, so its hive is signed in. It has the old scale's id, neighbors and
+  silence, and a higher installation number. The simulator numbers the yard's first scales 0, and its
+  spares from 1, in the order that they're used.
+- A spare is switched on at once, knows only its own hive, and first wakes within a minute, at a time
+  that's drawn as for `restart`. Until then it answers calls, and calls nobody unless it's pressed.
+  The others go by the old scale's last report until they hear of the new one, or that expires.
+- `replace` works on a running or a down scale. A hive that's away stays away, and a cut link stays
+  cut. A message that's on its way to that id reaches the new scale, and one from the old scale still
+  arrives. The step is logged as written, and refuses a bad number as `read` does.
 - The network never damages or forges a message. It may delay one for any time, but doesn't repeat
   one forever. A scale that has just restarted can't tell an old message from a new one, so it may
   count a departed hive for one more report's life.
@@ -71,7 +87,8 @@ None.
   since it sets no limit on how many calls are lost in a row.
 - A message that's on its way still arrives if its sender crashes or leaves, or its link is cut. It's
   lost if its receiver is down or away when it arrives.
-- A step that's already in force, such as a second `crash`, does nothing. `restart` always reboots.
+- A step that's already in force, such as a second `crash`, does nothing. `restart` always reboots,
+  and `replace` always installs another spare.
 - A script begins with `hives`, and a `link` comes after the hives that it names. If `layout`,
   `silence` or `seed` is given twice, or a setting twice in one `network` line, the last one counts.
 - A mesh's size is judged when the setup is finished, which is at the first command that isn't setup,
