@@ -78,7 +78,7 @@ fn carry(calls: [Timed], spell: Spell) -> List<Timed> {
 fn is_always_counted(yard_size: Id, silence: Int, spell: Spell) -> Bool {
   var arrivals = List<Timed>()
   for index, neighbors in layout.neighbors(Layout.ring.links(yard_size), yard_size) {
-    setup = Setup { id: index + 1, yard_size, neighbors, silence }
+    setup = Setup { id: index + 1, yard_size, neighbors, silence, installation: 0 }
     calls = relay(setup, arrivals, spell) else return false
     if setup.id < yard_size { arrivals = carry(calls, spell) }
   }

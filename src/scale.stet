@@ -18,22 +18,34 @@ pub const page_size = 16
 pub type Page = Int where 0 <= it <= hive.max_id / page_size
 
 // What a scale is told when it's installed.
-pub data Setup { id: Id, yard_size: Id, neighbors: List<Id>, silence: Silence }
+pub data Setup {
+  id: Id,
+  yard_size: Id,
+  neighbors: List<Id>,
+  silence: Silence,
+  // This has to be higher than that of each scale that had the id before, as the date and time
+  // would be. A spare's flash is blank, so nothing else says that its reports are the newer ones.
+  installation: Int,
+}
 
 // How many wakes a report counts for, before the allowance for passing it on.
 pub type Silence = Int where it >= 1
 
-// Orders one scale's reports. The count of boots comes first, so a report from after a restart is
-// newer than all those from before it. The count of presses orders those between two wakes.
-pub data Stamp { boot: Int, wake: Int, press: Int }
+// Orders one hive's reports. The installation and the count of boots come first, so a report from
+// after a replacement or a restart is newer than all those from before it. The count of presses
+// orders those between two wakes.
+pub data Stamp { installation: Int, boot: Int, wake: Int, press: Int }
 
 Stamp is Ordered
 
 // The other claims take this order as given, so they'd still hold if the fields were swapped.
 claim every earlier: Stamp, later: Stamp {
-  if earlier.boot < later.boot
-      or earlier.boot == later.boot and earlier.wake < later.wake
-      or earlier.boot == later.boot and earlier.wake == later.wake and earlier.press < later.press {
+  is_same_scale = earlier.installation == later.installation
+  is_same_boot = is_same_scale and earlier.boot == later.boot
+  if earlier.installation < later.installation
+      or is_same_scale and earlier.boot < later.boot
+      or is_same_boot and earlier.wake < later.wake
+      or is_same_boot and earlier.wake == later.wake and earlier.press < later.press {
     earlier < later
   }
 }
@@ -73,22 +85,23 @@ pub type Scale {
   // Its own report starts out with all of its hops, and the silence for its life.
   claim @entries.get(@setup.id) is some(own) and own.hops == 0
   claim @life_left(@setup.id) == @setup.silence
-  claim @now.wake >= 0
+  claim @now.wake >= 0 and @now.installation == @setup.installation
 
-// Starts a scale that knows only its own weight. `boot` has to be higher at each start, so the
-// caller keeps it in flash, along with `status`. Everything else may be lost in a crash.
+// Starts a scale that knows only its own weight. `boot` has to be higher at each start of one
+// installation, so the caller keeps it in flash, along with `status`. Everything else may be lost
+// in a crash.
 pub fn Scale.start(take setup: Setup, boot: Int, weight: Weight, status: Status) -> Scale {
   claim every id: Id {
     result.weight_of(id) == if id == old setup.id { counts_as(weight, status) } else { none }
   }
 
-  claim result.now == Stamp { boot, wake: 0, press: 0 } and result.setup == old setup
-  claim result.status == status
+  claim result.now == Stamp { installation: old setup.installation, boot, wake: 0, press: 0 }
+  claim result.setup == old setup and result.status == status
 
   // It holds no expired report either, which could make it refuse news.
   claim every id: Id { result.entries.has(id) == (id == old setup.id) }
 
-  now = Stamp { boot, wake: 0, press: 0 }
+  now = Stamp { installation: setup.installation, boot, wake: 0, press: 0 }
   var entries = Map<Id, Entry>()
   entries[setup.id] = setup.own_entry(now, weight, status)
   Scale { setup, now, status, entries }

@@ -5,8 +5,10 @@ fn start(
   boot: Int = 1,
   yard_size: Id = 3,
   status: Status = :signed_in,
+  installation: Int = 0,
 ) -> Scale {
-  Scale.start(Setup { id, yard_size, neighbors: copy neighbors, silence: 10 }, boot, weight, status)
+  setup = Setup { id, yard_size, neighbors: copy neighbors, silence: 10, installation }
+  Scale.start(setup, boot, weight, status)
 }
 
 fn Scale.call(edit self, weight: Weight) -> Message {
@@ -49,6 +51,17 @@ test "a report from after a restart replaces those from before it" {
   for _ in 0..100 { swap_news(edit a, 10, edit b) }
   late = a.call(10)
   a = start(1, [2], 20, boot: 2)
+  swap_news(edit a, 20, edit b)
+  _ = b.receive(late)
+  expect a.average() == 30 and b.average() == 30
+}
+
+test "a spare's first report replaces the old scale's, even one that's signed out or has expired" {
+  var a = start(1, [2], 10, boot: 9, status: each(Status.all)), b = start(2, [1], 40)
+  for _ in 0..100 { swap_news(edit a, 10, edit b) }
+  late = a.call(10)
+  for _ in 0..each(0, 100) { _ = b.wake(40) }
+  a = start(1, [2], 20, installation: 1)
   swap_news(edit a, 20, edit b)
   _ = b.receive(late)
   expect a.average() == 30 and b.average() == 30
@@ -111,7 +124,7 @@ test "two scales that keep restarting can't pass a departed one back and forth f
 
 test "a scale takes nobody's word about its own hive" {
   var scale = start(1, [2], 10)
-  stamp = Stamp { boot: 9, wake: 9, press: 9 }
+  stamp = Stamp { installation: 9, boot: 9, wake: 9, press: 9 }
   report = Report { id: 1, stamp, weight: 99, status: each(Status.all), hops: 2, life: 0 }
   _ = scale.receive(Message { kind: :reply, from: 2, to: 1, page: 0, reports: [report] })
   expect scale.average() == 10
@@ -181,14 +194,14 @@ test "presses age no report, and move no turn" {
   }
 }
 
-type Happening = press | wake | restart
+type Happening = press | wake | restart | replace
 
 // Scale 1 has a new weight each time, so what scale 2 counts says which call it's going by.
 test "the last press wins, in whatever order and however often the calls arrive" (
   story: List<Happening>,
   arrivals: List<u8>,
 ) {
-  var a = start(1, [2], 0), status = Status.signed_in, boot = 1
+  var a = start(1, [2], 0), status = Status.signed_in, boot = 1, installation = 0
   var calls: List<Message> = [a.call(0)], meanings: List<Weight?> = [0]
   for at, happening in story {
     weight: Weight = Kilograms(at + 1)
@@ -200,7 +213,14 @@ test "the last press wins, in whatever order and however often the calls arrive"
       :wake => calls.push(a.call(weight))
       :restart => {
         boot += 1
-        a = start(1, [2], weight, boot, status: status)
+        a = start(1, [2], weight, boot, status: status, installation: installation)
+        calls.push(a.call(weight))
+      }
+      :replace => {
+        installation += 1
+        boot = 1
+        status = :signed_in
+        a = start(1, [2], weight, installation: installation)
         calls.push(a.call(weight))
       }
     }
@@ -252,10 +272,11 @@ test "a departed hive can be counted until a wake before the proved limit" {
     at: 0,
   })
 
-  world.boot(Setup { id: 1, yard_size: 2, neighbors: [2], silence: 10 }, 1, 30, :signed_in)
+  setup = Setup { id: 1, yard_size: 2, neighbors: [2], silence: 10, installation: 0 }
+  world.boot(setup, 1, 30, :signed_in)
   world.wake(1, 30)
   world.wait(100)
-  world.boot(Setup { id: 2, yard_size: 2, neighbors: [1], silence: 10 }, 1, 40, :signed_in)
+  world.boot(Setup { ..setup, id: 2, neighbors: [1] }, 1, 40, :signed_in)
   world.deliver(0)
   for _ in 0..14 {
     world.wait(63)

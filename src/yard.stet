@@ -91,7 +91,7 @@ pub fn Yard.new(plan: Plan) -> Yard {
   yard_size = plan.weights.size
   var stands = List<Stand>()
   for index, neighbors in layout.neighbors(plan.links, yard_size) {
-    setup = Setup { id: index + 1, yard_size, neighbors, silence: plan.silence }
+    setup = Setup { id: index + 1, yard_size, neighbors, silence: plan.silence, installation: 0 }
     stands.push(Stand { setup, weight: plan.weights[index] })
   }
 
