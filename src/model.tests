@@ -33,6 +33,10 @@ pub fn Model.apply(edit self, change: Change) {
     :network(_) => {}
     :crash(id) => _ = @down.add(id)
     :restart(id) => _ = @down.swap_remove(id)
+    :replace(id) => {
+      _ = @down.swap_remove(id)
+      _ = @signed_out.swap_remove(id)
+    }
     :carry_away(id) => _ = @away.add(id)
     :bring_back(id) => _ = @away.swap_remove(id)
     :cut(link) => _ = @cuts.add(link)

@@ -26,6 +26,7 @@ type Trouble =
   | weather(loss: Percent, repeat: Percent, Delay)
   | crash(Pick)
   | restart(Pick)
+  | replace(Pick)
   | carry_away(Pick)
   | cut(Pick)
   | sign_out(Pick)
@@ -46,6 +47,7 @@ fn Trial.suffer(edit self, trouble: Trouble) {
     :weigh(pick, weight) => @apply(:weigh(id_for(pick, yard_size), weight))
     :weather(loss, repeat, delay) => @apply(:network(Network { loss, repeat, delay }))
     :restart(pick) => @apply(:restart(id_for(pick, yard_size)))
+    :replace(pick) => @apply(:replace(id_for(pick, yard_size)))
     :crash(pick) => {
       id = id_for(pick, yard_size)
       @apply(:crash(id))

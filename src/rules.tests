@@ -20,6 +20,7 @@ type Trouble =
   | weather(loss: Percent, repeat: Percent, Delay)
   | crash(SmallId)
   | restart(SmallId)
+  | replace(SmallId)
   | carry_away(SmallId)
   | bring_back(SmallId)
   | cut(SmallId, SmallId)
@@ -32,6 +33,7 @@ fn change_for(trouble: Trouble) -> Change? {
     :weather(loss, repeat, delay) => :network(Network { loss, repeat, delay })
     :crash(id) => :crash(id)
     :restart(id) => :restart(id)
+    :replace(id) => :replace(id)
     :carry_away(id) => :carry_away(id)
     :bring_back(id) => :bring_back(id)
     :cut(a, b) => :cut(try Link.between(a, b))
@@ -123,6 +125,42 @@ test "however often a button is pressed, every scale keeps counting the other hi
   expect truth.settle(edit yard, hour)
 }
 
+type Handling = replace | restart | crash | press(Status)
+type Watch = Int where 0 <= it <= 300
+
+// The hive gains weight at each step, so a scale that goes back to a lighter one has gone back in
+// time.
+test "no scale goes back to an older report of a hive, however often its scale is replaced" (
+  shape: Layout,
+  handled: SmallId,
+  seed: u64,
+  story: List<(Handling, Watch)>,
+) {
+  var yard = numbered_yard(small_yard, shape, silence: 60, seed)
+  yard.apply(:network(Network { loss: 20, repeat: 50, delay: 600 }))
+  yard.run(hour)
+
+  var heaviest = List<Weight>.filled(small_yard, 0)
+  for at, (handling, seconds) in story {
+    yard.apply(:weigh(handled, hive.Kilograms(100 + at)))
+    yard.apply(match handling {
+      :replace => :replace(handled)
+      :restart => :restart(handled)
+      :crash => :crash(handled)
+      :press(status) => :press(handled, status)
+    })
+
+    for _ in 0..seconds {
+      yard.run(1)
+      for index, stand in yard.stands {
+        weight = stand.scale?.counted().get(handled) else continue
+        expect weight >= heaviest[index]
+        heaviest[index] = weight
+      }
+    }
+  }
+}
+
 test "a network that stays bad causes no bias and no false departures" {
   shape = each(Layout.row, Layout.grid(6))
   var yard = numbered_yard(24, shape, silence: 60, seed: u64(each(1..4)))
@@ -131,7 +169,8 @@ test "a network that stays bad causes no bias and no false departures" {
   expect_to_stay_settled(edit yard, 24)
 }
 
-test "a departed scale drops out even if the others keep restarting and messages are late" {
+test "a departed scale drops out even if the others keep forgetting and messages are late" {
+  is_replaced = each(false, true)
   var yard = numbered_yard(5, :mesh, silence: 60, seed: u64(each(1..9)))
   yard.apply(:network(Network { repeat: 100, delay: hour }))
   yard.run(3 * hour)
@@ -139,7 +178,8 @@ test "a departed scale drops out even if the others keep restarting and messages
 
   // Each of 4 hops can take an hour on the air, and add 10 wakes to the 60 of silence.
   for turn in 0..100 {
-    yard.apply(:restart(1 + turn % 4))
+    id = 1 + turn % 4
+    yard.apply(if is_replaced { :replace(id) } else { :restart(id) })
     yard.run(hour / 6)
     is_counted = yard.stands[..4].any(stand => stand.scale is some(s) and s.counted().has(5))
     if turn == 0 { expect is_counted }

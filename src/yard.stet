@@ -31,6 +31,7 @@ pub type Change =
   | network(Network)
   | crash(Id)
   | restart(Id)     // boots the scale afresh, whether or not it had crashed
+  | replace(Id)     // installs a blank scale, and boots that
   | carry_away(Id)  // takes it out of everyone's range, though it keeps running
   | bring_back(Id)
   | cut(Link)
@@ -71,8 +72,9 @@ pub data Stand {
   is_away: Bool = false,
 }
 
-// A timer names the boot that set it, so that it doesn't go off after a restart.
-type Event = timer(Id, boot: Int) | arrival(Message)
+// A timer names the installation and the boot that set it, so that it doesn't go off after a
+// replacement or a restart.
+type Event = timer(Id, installation: Int, boot: Int) | arrival(Message)
 data Scheduled { at: Int, order: Int, event: Event }
 
 pub type Yard {
@@ -84,6 +86,8 @@ pub type Yard {
   rng: random.Rng,
   agenda: Heap<Scheduled> = Heap(),
   events_scheduled: Int = 0,
+  // This stands in for the date and time that an installer would give a spare.
+  spares_installed: Int = 0,
 }
 
 // Returns a yard whose scales have all just been switched on.
@@ -109,6 +113,7 @@ pub fn Yard.apply(edit self, change: Change) {
     :network(network) => @network = network
     :crash(id) => @stand(id).scale = none
     :restart(id) => @boot(id)
+    :replace(id) => @replace(id)
     :carry_away(id) => @stand(id).is_away = true
     :bring_back(id) => @stand(id).is_away = false
     :cut(link) => _ = @cut_links.add(link)
@@ -124,7 +129,7 @@ pub fn Yard.run(edit self, span: Seconds) {
     Scheduled { at, event, .. } = @agenda.pop(is_earlier) else panic("it was just seen")
     @now = at
     match event {
-      :timer(id, boot) => @wake(id, boot)
+      :timer(id, installation, boot) => @wake(id, installation, boot)
       :arrival(message) => @deliver(message)
     }
   }
@@ -142,16 +147,25 @@ fn Yard.boot(edit self, id: Id) {
   edit stand = @stand(id)
   stand.boots += 1
   stand.scale = Scale.start(stand.setup, stand.boots, stand.weight, stand.status)
-  timer = Event.timer(id, stand.boots)
+  timer = Event.timer(id, stand.setup.installation, stand.boots)
   @schedule(@rng.between(1, wake_interval), timer)
 }
 
-fn Yard.wake(edit self, id: Id, boot: Int) {
+// The stand is made afresh, so that nothing is left of the old scale's memory or flash.
+fn Yard.replace(edit self, id: Id) {
+  @spares_installed += 1
+  Stand { setup, weight, is_away, .. } = @stand(id)
+  @stand(id) = Stand { setup: Setup { ..setup, installation: @spares_installed }, weight, is_away }
+  @boot(id)
+}
+
+fn Yard.wake(edit self, id: Id, installation: Int, boot: Int) {
   edit stand = @stand(id)
-  if boot != stand.boots { return }
+  if installation != stand.setup.installation or boot != stand.boots { return }
   edit running = stand.scale else return
   if running.wake(stand.weight) is some(call) { @send(call) }
-  @schedule(wake_interval + @rng.between(-timer_error, timer_error), :timer(id, boot))
+  sleep = wake_interval + @rng.between(-timer_error, timer_error)
+  @schedule(sleep, :timer(id, installation, boot))
 }
 
 fn Yard.press(edit self, id: Id, status: Status) {

@@ -194,3 +194,61 @@ test "a sign-out that nobody hears leaves the hive to the usual silence" {
   yard.run(hour)
   expect yard.displays() == "35.000 35.000 -"
 }
+
+test "a spare is counted at once, however long the old scale ran, and whatever became of it" {
+  var yard = settled_row()
+  for _ in 0..each(0, 5) { _ = yard.after(each(Change.restart(3), Change.replace(3))) }
+  if each(false, true) { _ = yard.after(:press(3, :signed_out)) }
+  if each(false, true) { _ = yard.after(:crash(3)) }
+  yard.apply(:weigh(3, 20))
+  yard.apply(:replace(3))
+
+  // That's the spare's first wake, and then scale 1's next.
+  yard.run(60 + 63)
+  expect yard.displays() == "30.000 30.000 30.000"
+}
+
+test "a spare has nothing of the old scale's, and no other stand is touched" {
+  var yard = settled_row()
+  _ = yard.after(:restart(2))
+  _ = yard.after(:press(2, :signed_out))
+  yard.apply(:weigh(2, 45))
+  is_away = each(false, true)
+  if is_away { yard.apply(:carry_away(2)) }
+  if each(false, true) { yard.apply(:crash(2)) }
+  before = copy yard
+  messages_sent = Listener.log.size
+
+  yard.apply(:replace(2))
+  setup = Setup { id: 2, yard_size: 3, neighbors: [1, 3], silence: 60, installation: 1 }
+  scale = Scale.start(setup, 1, 45, :signed_in)
+  spare = Stand { setup, weight: 45, boots: 1, status: :signed_in, scale, is_away }
+  expect yard.stands == [before.stands[0], spare, before.stands[2]]
+  expect before.agenda.unordered().all(event => yard.agenda.unordered().has(event))
+  expect Listener.log.size == messages_sent
+}
+
+// Each of these scales is in its first boot, so their counts of boots can't tell their timers
+// apart.
+test "replacements leave a stand with one timer" {
+  var yard = settled_row()
+  for _ in 0..10 { yard.apply(:replace(1)) }
+  yard.run(hour)
+  expect yard.agenda.size == 3
+}
+
+test "a message on its way still arrives if its sender or its receiver is replaced" {
+  var yard = pair_with_calls_on_their_way()
+  yard.apply(:replace(each(1, 2)))
+  yard.run(2 * hour)
+  expect Listener.reply_times(2) == Listener.calls_due(1).filter(at => at <= yard.now)
+}
+
+test "a spare's sign-out is heard, though the hive is lifted before any reply" {
+  var yard = settled_row()
+  yard.apply(:replace(2))
+  yard.apply(:press(2, :signed_out))
+  yard.apply(:carry_away(2))
+  yard.run(0)
+  expect yard.displays() == "55.000 - 55.000"
+}
