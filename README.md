@@ -79,6 +79,7 @@ CR, and one script may mix them. Weights are in kilograms, to the gram. Times lo
 | `network loss 30% repeat 10% delay 5m` | Sets how bad the radio is, with 0 for whatever is left out. `delay` is the longest. It starts as `network perfect`. |
 | `weigh N KG` | Changes a hive's weight. |
 | `crash N`, `restart N` | Stops a scale, or boots it with its memory empty. |
+| `replace N` | Swaps a running or down scale for a new one, and switches that on. Its memory and flash are blank, so the hive is signed in. |
 | `remove N`, `return N` | Carries a hive and its running scale out of range, or back. |
 | `signout N`, `signin N` | Presses a scale's button, to leave its hive out of the average or count it again. |
 | `cut A B`, `mend A B` | Blocks the link between two neighbors, or clears it. |

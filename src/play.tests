@@ -43,7 +43,7 @@ fn Traced.times_due(self) -> List<Int> {
 
 type SomeId = Int where 1 <= it <= 3
 type Span = Int where 0 <= it <= 300
-type Order = crash | restart | remove | bring_back | signout | signin
+type Order = crash | restart | replace | remove | bring_back | signout | signin
 
 type Trouble =
   | scale(Order, SomeId)
@@ -71,7 +71,7 @@ fn deafness(story: [(Trouble, Span)], id: Int, at: Int) -> Text? {
     if trouble is :scale(order, target) and target == id {
       match order {
         :crash => is_down = true
-        :restart => is_down = false
+        :restart | :replace => is_down = false
         :remove => is_away = true
         :bring_back => is_away = false
         :signout | :signin => {}
@@ -82,12 +82,17 @@ fn deafness(story: [(Trouble, Span)], id: Int, at: Int) -> Text? {
   if is_down { "down" } else if is_away { "away" } else { none }
 }
 
+fn script_of(seed: u64, story: [(Trouble, Span)]) -> Text {
+  var source = "hives 30 40 80\nlayout mesh\nseed {seed}\nnetwork repeat 50% delay 2m\n"
+  for (trouble, span) in story { source.add("{trouble.line()}\nwait {span}s\nshow\n") }
+  source
+}
+
 test "each copy that arrives is heard or logged as lost once, and tracing changes nothing" (
   seed: u64,
   story: List<(Trouble, Span)>,
 ) {
-  var source = "hives 30 40 80\nlayout mesh\nseed {seed}\nnetwork repeat 50% delay 2m\n"
-  for (trouble, span) in story { source.add("{trouble.line()}\nwait {span}s\nshow\n") }
+  source = script_of(seed, story)
   end = story.sum(((_, span)) => Int(span))
 
   lines = log_of(source, is_traced: true)
@@ -111,4 +116,19 @@ test "each copy that arrives is heard or logged as lost once, and tracing change
   expect traced.filter(line => line.is_arrival()) == losses.sorted_by(loss => loss.at)
   replies_sent = traced.filter(line => line.kind == "reply" and not line.is_arrival())
   expect replies_sent.map(reply => (reply.at, reply.from, reply.to)).sorted() == replies.sorted()
+}
+
+// A restart keeps the sign-out, so this leaves out those of the scales that are replaced.
+test "to the rest of the yard, a spare is just like a signed-in scale that has restarted" (
+  seed: u64,
+  story: List<(Trouble, Span)>,
+) {
+  troubles = story.map(((trouble, _)) => trouble)
+  kept = story.filter(((trouble, _)) => {
+    not (trouble is :scale(:signout, id) and troubles.has(:scale(:replace, id)))
+  })
+
+  source = script_of(seed, kept)
+  expect log_of(source, is_traced: true).map(line => line.replace("replace", "restart"))
+    == log_of(source.replace("replace", "restart"), is_traced: true)
 }

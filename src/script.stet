@@ -132,6 +132,7 @@ fn parse_change(words: [Str], plan: Plan) -> Change {
     ["network", ..] => :network(parse_network(words[1..]))
     ["crash", id] => :crash(parse_id(id, yard_size))
     ["restart", id] => :restart(parse_id(id, yard_size))
+    ["replace", id] => :replace(parse_id(id, yard_size))
     ["remove", id] => :carry_away(parse_id(id, yard_size))
     ["return", id] => :bring_back(parse_id(id, yard_size))
     ["signout", id] => :press(parse_id(id, yard_size), :signed_out)

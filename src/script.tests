@@ -35,6 +35,7 @@ expect action_of("settle 1d2h") == :settle(26 * 3600)
 expect action_of("read 3") == :read_scale(3)
 expect action_of("roll 3") == :roll(3)
 expect action_of("weigh 2 38.125") == :change(:weigh(2, 38.125))
+expect action_of("replace 2") == :change(:replace(2))
 expect action_of("remove 2") == :change(:carry_away(2))
 expect action_of("return 2") == :change(:bring_back(2))
 expect action_of("signout 2") == :change(:press(2, :signed_out))
@@ -54,6 +55,8 @@ test "each mistake is named" {
 expect problem_with(each("crash 0", "read 4", "link 1 4", "return one")) == :bad_id
 expect problem_with("{each("signout", "signin", "roll")} {each("0", "4", "-1", "two")}") == :bad_id
 expect problem_with("{each("signout", "signin", "roll")}{each("", " 1 2")}") == :unknown_command
+expect problem_with("replace {each("0", "4", "-1", "two")}") == :bad_id
+expect problem_with(each("replace", "replace 1 2")) == :unknown_command
 expect problem_with(each("layout", "layout star", "layout grid", "layout grid 0")) == :bad_layout
 expect problem_with("link 2 2") == :own_neighbor
 expect problem_with("cut 1 3") == :not_neighbors

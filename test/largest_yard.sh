@@ -27,7 +27,7 @@ for layout in 'layout row' 'layout grid 256' "$(for_each_scale 'link 1 &')" 'lin
   play "$layout" check 1
   play "$layout" 'settle 1s' 1
   for command in 'weigh & 40' 'crash &' 'restart &' 'remove &' 'return &' 'read &' 'cut 1 2' \
-    'mend 1 2' 'network loss 5%' 'signout &' 'signin &' 'roll &'; do
+    'mend 1 2' 'network loss 5%' 'signout &' 'signin &' 'roll &' 'replace &'; do
     play "$layout" "$(for_each_scale "$command")" 0
   done
 
@@ -46,3 +46,9 @@ grep -q 'scale 301: counted 301; signed out 300; not heard 1-299,302-65535$' out
 
 play "$(for_each_scale 'link 1 &')" "$(for_each_scale 'signout &'; echo 'wait 0s'; echo 'roll 1')" 0
 grep -q 'scale 1: counted 1; signed out 2-65535$' out
+
+# The hub had every hive down as signed out, and counts each spare once its button says so.
+play "$(for_each_scale 'link 1 &')" \
+  "$(for_each_scale 'signout &'; echo 'wait 0s'; for_each_scale 'replace &'; for_each_scale 'signout &'
+  for_each_scale 'signin &'; echo 'wait 0s'; echo 'roll 1')" 0
+[ "$(grep -c 'scale 1: counted 1-65535$' out)" = 3 ]
