@@ -55,14 +55,14 @@ pub data Report {
   stamp: Stamp,
   weight: Weight,
   status: Status,
-  // How many times it has been sent, on its way here.
-  hops: Int,
+  // How many times it has been sent, on its way here. That's fewer than the yard has scales.
+  hops: u16,
   // How many more wakes it counts for. This is relative, so that scales need no shared clock.
   life: Int,
 }
 
 // A report as a scale holds it. It lives until the holder reaches the wake `expires`.
-data Entry { stamp: Stamp, weight: Weight, status: Status, hops: Int, expires: Int }
+data Entry { stamp: Stamp, weight: Weight, status: Status, hops: u16, expires: Int }
 
 pub type Kind = call | reply
 pub data Message { kind: Kind, from: Id, to: Id, page: Page, reports: List<Report> }
@@ -268,7 +268,7 @@ fn Scale.report_on(self, id: Id) -> Report? {
 
   // A scale takes a report only once, so one that has visited the whole yard has nowhere new to go.
   // Without this limit, scales that restart and forget could pass it round forever.
-  if hops + 1 >= @setup.yard_size { return none }
+  if Int(hops) + 1 >= @setup.yard_size { return none }
 
   life = expires - @now.wake + @setup.allowance()
   Report { id, stamp, weight, status, hops: hops + 1, life }
