@@ -194,6 +194,48 @@ spec fn Scale.is_up_to_date_with(self, event: Event) -> Bool {
   every report in message.reports { report.id != @setup.id or report.stamp <= @now }
 }
 
+// A neighbor that hears a spare counts its hive at once, whatever it held from the scales before
+// it. Nothing that arrives from those brings back their weight, or their sign-out.
+pub fn spare_takes_over(
+  take setup: Setup,
+  weight: Weight,
+  take neighbor: Scale,
+  events: [Event],
+) -> Bool {
+  proved require setup.id != neighbor.setup.id and setup.yard_size > 1
+  proved require if neighbor.entries.get(setup.id) is some(held) {
+    held.stamp.installation < setup.installation
+  }
+
+  proved require every event in events { setup.comes_after(event) }
+  claim result
+
+  id = setup.id
+  spare = Scale.start(setup, 1, weight, :signed_in)
+  _ = neighbor.receive(spare.message(:call, neighbor.setup.id, (id - 1) / page_size))
+  if neighbor.counted().get(id) != weight { return false }
+
+  for event in events {
+    invariant neighbor.entries.get(id) is some(held)
+      and held.stamp == spare.now
+      and held.status == :signed_in
+      and held.weight == weight
+
+    _ = neighbor.undergo(event)
+  }
+
+  counted = neighbor.counted().get(id)
+  neighbor.roll().get(id) != :signed_out and (counted is none or counted == weight)
+}
+
+// Each report of this hive that the event brings is from a scale that was installed earlier.
+spec fn Setup.comes_after(self, event: Event) -> Bool {
+  :receive(message) = event else return true
+  every report in message.reports {
+    report.id != @id or report.stamp.installation < @installation
+  }
+}
+
 // News never gets stuck in a scale. Within one round of wakes, whatever it hears meanwhile, it
 // calls each neighbor with a hive's report or a newer one, if those have the life and the hops for
 // that.

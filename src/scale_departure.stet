@@ -41,7 +41,7 @@ pub fn World.new(take departure: Departure) -> World { World { departure } }
 
 pub fn World.wait(edit self, seconds: Size) { @now += seconds }
 
-// Starts or restarts a scale.
+// Starts, restarts or replaces a scale.
 pub fn World.boot(edit self, take setup: Setup, boot: Int, weight: Weight, status: Status) {
   proved require @departure.allows(setup)
 

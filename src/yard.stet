@@ -89,6 +89,8 @@ pub type Yard {
   // This stands in for the date and time that an installer would give a spare.
   spares_installed: Int = 0,
 }
+  // So the next spare's number is higher than that of any scale in the yard.
+  claim every stand in @stands { stand.setup.installation <= @spares_installed }
 
 // Returns a yard whose scales have all just been switched on.
 pub fn Yard.new(plan: Plan) -> Yard {
@@ -153,6 +155,25 @@ fn Yard.boot(edit self, id: Id) {
 
 // The stand is made afresh, so that nothing is left of the old scale's memory or flash.
 fn Yard.replace(edit self, id: Id) {
+  // Only this stand is touched, and the hive and its place don't change.
+  claim @stands.size == (old @stands).size and identical(@cut_links, old @cut_links)
+  claim every index, stand in @stands { index == id - 1 or identical(stand, (old @stands)[index]) }
+  claim @stand(id).weight == (old self).stand(id).weight
+  claim @stand(id).is_away == (old self).stand(id).is_away
+
+  // The spare is set up as the old scale was, but for the next installation number.
+  claim @spares_installed == old @spares_installed + 1
+  claim @stand(id).setup == Setup { ..(old self).stand(id).setup, installation: @spares_installed }
+
+  // It's in its first boot, and knows only its own hive.
+  claim @stand(id).boots == 1 and @stand(id).status == :signed_in
+  claim @stand(id).scale is some(spare)
+    and every other: Id { spare.roll().has(other) == (other == @stand(id).setup.id) }
+
+  claim @stand(id).scale is some(spare)
+    and spare.counted().get(@stand(id).setup.id) == @stand(id).weight
+  claim Yard.send never called
+
   @spares_installed += 1
   Stand { setup, weight, is_away, .. } = @stand(id)
   @stand(id) = Stand { setup: Setup { ..setup, installation: @spares_installed }, weight, is_away }
