@@ -22,8 +22,8 @@ They're all in [src/scale.stet](src/scale.stet). A scale needs no clock, and kee
 a count of its boots, and whether it's signed out.
 
 - **Keep the newest report of each hive, and average those.** A report is a weight, stamped by its
-  own scale with its counts of boots, wakes and presses. Nothing is added to a running total, so a
-  lost or repeated message leaves no bias.
+  own scale with its installation number and its counts of boots, wakes and presses. Nothing is
+  added to a running total, so a lost or repeated message leaves no bias.
 - **Wake about once a minute, weigh the hive, and call one neighbor.** The call and its reply each
   carry one page of the table, which is at most 16 reports. Neighbors and pages take turns.
 - **A report counts for a limited time:** an hour of silence by default, plus an allowance that each
@@ -32,6 +32,10 @@ a count of its boots, and whether it's signed out.
 - **Stale gossip dies.** Only a newer stamp renews a report, and an expired one isn't passed on. A
   report can't be sent as many times as the yard has scales, so restarts can't keep it going round.
 - **A scale that returns has a newer stamp,** and takes its own place in the table again.
+- **A spare is installed with a higher installation number** than the stand has had, such as the date
+  and time. Its flash is blank, so that's what makes its reports newer than all of the old scale's.
+  It needs nothing from the old scale, and the others learn of it by gossip. `replace` picks the
+  number itself, but **whoever installs a real spare has to give it one**.
 - **A button signs the hive out or in.** Every hive starts signed in. One that's signed out doesn't
   count, even on its own scale, which still wakes, relays, answers and shows the average of the
   others. A press weighs the hive and calls every neighbor at once, so the hive can be lifted
@@ -114,8 +118,8 @@ The numbered rules are in [NOTES.md](NOTES.md).
 These hold for any messages, in any order, until the scale restarts and forgets what it has heard
 ([src/scale_claims.stet](src/scale_claims.stet)):
 - It never replaces a report with an older one, and never misses a newer one of another hive. A
-  report is newer if it's from a later boot, a later wake of the same boot, or a later press since
-  the same wake.
+  report is newer if it's from a later installation, a later boot of the same installation, a later
+  wake of the same boot, or a later press since the same wake.
 - Another copy of a message changes no weight, whatever happened in between.
 - Reports that are no newer than the one it holds can't keep a hive in its average past that one's
   life, or bring the hive back. A late report that's newer can, even if the hive has since left.
@@ -130,6 +134,9 @@ These hold for any messages, in any order, until the scale restarts and forgets 
   nothing, and nothing but a press signs a running scale out or in.
 - The last press wins (rule 10). Once it has heard a neighbor's press, nothing from before that
   makes it count a hive that was signed out, or brings back an older weight or an older sign-out.
+- When it hears a newly started spare's own report, it counts that hive at once, at the spare's
+  weight, whatever it held from earlier installations. Nothing that arrives from those then brings
+  back their weight or their sign-out.
 - It calls one neighbor at each wake, if it has any, and answers each call about the same page.
 - A message has at most 16 reports. They're of exactly those hives on its page whose reports have
   life and a hop left, signed in or out, with their stamps, weights and status unchanged.
@@ -142,8 +149,9 @@ These hold for any messages, in any order, until the scale restarts and forgets 
 ### Proved of a whole yard
 A hive that's cut off drops out of every average on the other side, within the time in rule 4, and
 stays out while it's cut off ([src/scale_departure.stet](src/scale_departure.stet)). That holds for
-any layout, and whatever crashes, restarts, presses, losses and repeats there are. The proved time is
-much longer than the usual one: with no delay, it's 9 hours for a grid of 24, and 3 months for 500.
+any layout, and whatever crashes, restarts, replacements, presses, losses and repeats there are. The
+proved time is much longer than the usual one: with no delay, it's 9 hours for a grid of 24, and 3
+months for 500.
 
 The proof runs the real scales, but not the simulator. It assumes that a running scale wakes at
 least every 63 seconds, that there's a longest delay, that no message is forged or damaged, and that
@@ -152,23 +160,30 @@ all scales are told the same silence and yard size.
 ### Proved of the simulator
 - Each copy of a message that it delivers is either given to a scale or reported as lost, once and
   never both ([src/yard.stet](src/yard.stet)).
+- Replacing a scale changes no other stand and no link, sends nothing, and leaves the hive's weight
+  and place alone (rule 12). The stand keeps its setup, but for an installation number that's higher
+  than any other in the yard. The new scale is running, and knows only its own hive, which it counts
+  at the weight that it has now ([src/yard.stet](src/yard.stet)).
 - No `layout` makes more than 2 million links, and the program never starts on the links of a mesh
   that's over its limit ([src/layout.stet](src/layout.stet)).
 
 ### Only tested
 - **That a yard settles on the true average and stays there** (rule 1), and that a scale which
-  returns is counted everywhere (rule 5). Generated yards go through generated trouble, and are then
-  compared with a [plain model](src/model.tests), on delays up to rule 1's limit. They have
-  [6 scales](src/rules.tests), or [17 to 50](src/paged_yards.tests), or at most 20 in a mesh.
+  returns or is replaced is counted everywhere (rule 5). Generated yards go through generated trouble,
+  and are then compared with a [plain model](src/model.tests), on delays up to rule 1's limit. They
+  have [6 scales](src/rules.tests), or [17 to 50](src/paged_yards.tests), or at most 20 in a mesh.
 - **That presses don't upset the other hives across a yard** (rule 11). Generated bursts of presses
   are tried on [6 scales](src/rules.tests), with the shortest silence and delays of up to 108 seconds.
+- **That no scale in a yard goes back to an older weight** when a hive's scale is replaced again and
+  again (rule 2), on [6 scales](src/rules.tests) with lost, late and repeated messages.
 - **Rule 1's limit on lateness.** It was worked out by hand, and isn't proved.
   [The worst case](src/lateness.tests), for rings of 2 to 33 scales with late and lost calls, holds
   at the limit, and fails with a minute less of silence. Random loss has no guarantee, and is tested
   at 30% with the default silence.
 - **The rest of the simulator, and the commands.** That includes the timers, the faults, raising a
-  scale's count of boots at each restart, keeping its sign-out in flash, the wording of a roll and
-  its `not heard` part, and which meshes are refused, at which line.
+  scale's count of boots at each restart, keeping its sign-out in flash, stopping a replaced scale's
+  timer, delivering its messages to the spare, the wording of a roll and its `not heard` part, and
+  which meshes are refused, at which line.
 - **That line endings make no difference** (rule 8), on generated scripts that mix them.
 - **That the trace logs the right copies as lost,** at the right time and for the right reason
   (rule 9), and changes nothing else. [Generated scripts](src/play.tests) have each copy followed.
