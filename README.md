@@ -169,9 +169,10 @@ all scales are told the same silence and yard size.
 
 ### Only tested
 - **That a yard settles on the true average and stays there** (rule 1), and that a scale which
-  returns or is replaced is counted everywhere (rule 5). Generated yards go through generated trouble,
-  and are then compared with a [plain model](src/model.tests), on delays up to rule 1's limit. They
-  have [6 scales](src/rules.tests), or [17 to 50](src/paged_yards.tests), or at most 20 in a mesh.
+  returns or is replaced is counted everywhere (rule 5). Generated yards go through generated
+  trouble, and are then compared with a [plain model](src/model.tests), on delays up to rule 1's
+  limit. They have [6 scales](src/rules.tests), or [17 to 50](src/paged_yards.tests), or at most 20
+  in a mesh.
 - **That presses don't upset the other hives across a yard** (rule 11). Generated bursts of presses
   are tried on [6 scales](src/rules.tests), with the shortest silence and delays of up to 108 seconds.
 - **That no scale in a yard goes back to an older weight** when a hive's scale is replaced again and
