@@ -112,19 +112,25 @@ new row of 8,000, the table takes about 300 MB of memory. That grows with the sq
 out all of a mesh of 2,000 in one second takes 3 to 5 GB, or 0.5 GB with `wait 0s` after each.
 
 ## What's proved, and what's tested
-The numbered rules are in [NOTES.md](NOTES.md).
+The numbered rules are in [NOTES.md](NOTES.md). A report's *life* is how many more wakes it counts
+for, and it uses one *hop* each time it's sent. A scale's *round* is the wakes that it takes to call
+each neighbor about each page.
 
 ### Proved of one scale
 These hold for any messages, in any order, until the scale restarts and forgets what it has heard
-([src/scale_claims.stet](src/scale_claims.stet)):
-- It never replaces a report with an older one, and never misses a newer one of another hive. A
-  report is newer if it's from a later installation, a later boot of the same installation, a later
-  wake of the same boot, or a later press since the same wake.
+([src/scale_claims.stet](src/scale_claims.stet)).
+
+Here "older", "newer" and "before" go by a report's stamp, and not by the clock. The higher
+installation number is newer, and then the higher count of boots, of wakes and of presses. So across
+a restart or a replacement, these rules rely on the scale being started with a higher count of boots
+or a higher installation number. That the simulator starts it so is only tested.
+
+- It never replaces a report with an older one, and never misses a newer one of another hive.
 - Another copy of a message changes no weight, whatever happened in between.
-- Reports that are no newer than the one it holds can't keep a hive in its average past that one's
-  life, or bring the hive back. A late report that's newer can, even if the hive has since left.
-- A fresh report with life left gets its hive counted at the new weight, or left out if it's signed
-  out, if the message has no other report of that hive.
+- Only a newer report can keep a hive in its average for longer, or bring the hive back. One that
+  arrives late can do so even if the hive has since left.
+- A newer report with life left gets its hive counted at the new weight, or left out if it's signed
+  out. That's proved for a message with just one report of that hive.
 - What it shows is the average, to the nearest gram and with a tie rounded up, of one weight for
   each hive that it counts. It shows none just when it counts none.
 - It counts a hive just when the report that it holds is signed in and hasn't expired. Its roll has
@@ -135,23 +141,23 @@ These hold for any messages, in any order, until the scale restarts and forgets 
 - The last press wins (rule 10). Once it has heard a neighbor's press, nothing from before that
   makes it count a hive that was signed out, or brings back an older weight or an older sign-out.
 - When it hears a newly started spare's own report, it counts that hive at once, at the spare's
-  weight, whatever it held from earlier installations. Nothing that arrives from those then brings
-  back their weight or their sign-out.
+  weight. Nothing from the replaced scales then brings back their weight or their sign-out.
 - It calls one neighbor at each wake, if it has any, and answers each call about the same page.
 - A message has at most 16 reports. They're of exactly those hives on its page whose reports have
   life and a hop left, signed in or out, with their stamps, weights and status unchanged.
 - Each report that it sends has used one more hop, and has exactly the life that was left plus the
   allowance. Its own report starts with the silence.
-- Within one round of wakes, it calls each neighbor with a hive's report or a newer one. That's
-  proved if the report, and each newer one that arrives meanwhile, has a hop left and either is the
-  scale's own or has more than a round of life left.
+- Within one round, it sends each report, or a newer one of that hive, to each neighbor. That's
+  proved for its own report, and for others that have a hop and more than a round of life left. Any
+  newer ones that arrive meanwhile need the same.
 
 ### Proved of a whole yard
 A hive that's cut off drops out of every average on the other side, within the time in rule 4, and
 stays out while it's cut off ([src/scale_departure.stet](src/scale_departure.stet)). That holds for
 any layout, and whatever crashes, restarts, replacements, presses, losses and repeats there are. The
-proved time is much longer than the usual one: with no delay, it's 9 hours for a grid of 24, and 3
-months for 500.
+proved time is much longer than the usual one. With the default silence and no delay, it's 9 hours
+for a grid of 24, and 3 months for a grid of 500. **In a large mesh it promises little:** 100 days
+for 100 scales, and 32 years for 500.
 
 The proof runs the real scales, but not the simulator. It assumes that a running scale wakes at
 least every 63 seconds, that there's a longest delay, that no message is forged or damaged, and that
@@ -160,10 +166,12 @@ all scales are told the same silence and yard size.
 ### Proved of the simulator
 - Each copy of a message that it delivers is either given to a scale or reported as lost, once and
   never both ([src/yard.stet](src/yard.stet)).
-- Replacing a scale changes no other stand and no link, sends nothing, and leaves the hive's weight
-  and place alone (rule 12). The stand keeps its setup, but for an installation number that's higher
-  than any other in the yard. The new scale is running, and knows only its own hive, which it counts
-  at the weight that it has now ([src/yard.stet](src/yard.stet)).
+- Replacing a scale changes no link and no other scale's memory or flash, sends nothing, and leaves
+  the hive's weight and place alone (rule 12). The new scale is running, and knows only its own hive,
+  which it counts at the weight that it has now ([src/yard.stet](src/yard.stet)). That the other
+  scales' timers and the messages on their way are left alone is only tested.
+- A replacement keeps the stand's id, neighbors and silence, and picks an installation number that's
+  higher than any other in the yard. That the new scale is started with those is only tested.
 - No `layout` makes more than 2 million links, and the program never starts on the links of a mesh
   that's over its limit ([src/layout.stet](src/layout.stet)).
 
@@ -176,7 +184,8 @@ all scales are told the same silence and yard size.
 - **That presses don't upset the other hives across a yard** (rule 11). Generated bursts of presses
   are tried on [6 scales](src/rules.tests), with the shortest silence and delays of up to 108 seconds.
 - **That no scale in a yard goes back to an older weight** when a hive's scale is replaced again and
-  again (rule 2), on [6 scales](src/rules.tests) with lost, late and repeated messages.
+  again (rule 2), on [6 scales](src/rules.tests) with lost, late and repeated messages. The other
+  five keep running. One that restarts forgets, and may take an older weight for a while.
 - **Rule 1's limit on lateness.** It was worked out by hand, and isn't proved.
   [The worst case](src/lateness.tests), for rings of 2 to 33 scales with late and lost calls, holds
   at the limit, and fails with a minute less of silence. Random loss has no guarantee, and is tested
