@@ -885,3 +885,65 @@ test "the whole yard counts a spare whose old scale had restarted, signed out an
     expect run_command("run", input: input) == CommandResult { stdout }
   })
 }
+
+test "a sign-out crosses from one large group to another" with scenarios {
+  var input = "hives 40 40 90{" 40".repeat(57)}\n"
+  for id in 2..=60 { input.add("link {if id <= 31 { 1 } else { 2 }} {id}\n") }
+  input += """
+    wait 495m
+    check
+    signout 3
+    remove 3
+    wait 4h
+    read 1
+    read 2
+    wait 7d
+    roll 1
+    roll 2
+    roll 60
+    """
+  stdout = """
+      8:15:00  settled: 40.833 kg on scales 1-60
+      8:15:00  signout 3
+      8:15:00  remove 3
+     12:15:00  scale 1 shows 40.000 kg, over 59 hives
+     12:15:00  scale 2 shows 40.000 kg, over 59 hives
+    180:15:00  scale 1: counted 1-2,4-60; signed out 3
+    180:15:00  scale 2: counted 1-2,4-60; signed out 3
+    180:15:00  scale 60: counted 1-2,4-60; signed out 3
+
+    """
+  with_tool(() => {
+    expect run_command("run", input: input) == CommandResult { stdout }
+  })
+}
+
+test "a scale that was cut off learns of a day-old sign-out" with scenarios {
+  input = """
+    hives 40 50 90
+    wait 1h
+    cut 1 2
+    signout 3
+    wait 0s
+    remove 3
+    wait 1d
+    roll 1
+    mend 1 2
+    wait 5m
+    roll 1
+    read 1
+    """
+  stdout = """
+      1:00:00  cut 1 2
+      1:00:00  signout 3
+      1:00:00  remove 3
+     25:00:00  scale 1: counted 1; silent 2-3
+     25:00:00  mend 1 2
+     25:05:00  scale 1: counted 1-2; signed out 3
+     25:05:00  scale 1 shows 45.000 kg, over 2 hives
+
+    """
+  with_tool(() => {
+    expect run_command("run", input: input) == CommandResult { stdout }
+  })
+}
