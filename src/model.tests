@@ -56,7 +56,7 @@ fn Model.hears(self, a: Id, b: Id) -> Bool {
 pub fn Model.is_signed_out(self, id: Id) -> Bool { @signed_out.has(id) }
 
 // Returns the scales that a running scale can reach, in order and including itself.
-fn Model.connected_to(self, id: Id) -> List<Id> {
+pub fn Model.connected_to(self, id: Id) -> List<Id> {
   var found = Set<Id>.of([id]), to_visit: List<Id> = [id]
   while to_visit.pop() is some(member) {
     for other in 1..=@weights.size {

@@ -237,12 +237,14 @@ spec fn Setup.comes_after(self, event: Event) -> Bool {
 }
 
 // News never gets stuck in a scale. Within one round of wakes, whatever it hears meanwhile, it
-// calls each neighbor with a hive's report or a newer one, if those have the life and the hops for
-// that.
+// calls each neighbor with a hive's report or a newer one, if those have a hop left. A signed-in
+// report also needs the life to wait that long, but a sign-out may be of any age.
 pub fn news_is_passed_on(take scale: Scale, id: Id, position: Size, events: [Event]) -> Bool {
   proved require id <= scale.setup.yard_size and position < scale.setup.neighbors.size
-  proved require scale.has_news_of(id)
-  proved require id == scale.setup.id or scale.life_left(id) > scale.setup.round()
+  proved require scale.entries.has(id) and scale.entries[id].hops + 1 < scale.setup.yard_size
+  proved require id == scale.setup.id
+    or scale.entries[id].status == :signed_out
+    or scale.life_left(id) > scale.setup.round()
   proved require every event in events { scale.brings_only_lasting_news(id, event) }
   proved require events.count(event => event is :wake(_)) >= scale.setup.round()
   claim result
@@ -254,7 +256,9 @@ pub fn news_is_passed_on(take scale: Scale, id: Id, position: Size, events: [Eve
     invariant scale.setup == (old scale).setup and scale.now.wake < turn
     invariant scale.now.wake == (old scale).now.wake + events[..at].count(past => past is :wake(_))
     invariant scale.has_news_of(id) and scale.entries[id].stamp >= stamp
-    invariant id == scale.setup.id or scale.entries[id].expires > turn
+    invariant id == scale.setup.id
+      or scale.entries[id].status == :signed_out
+      or scale.entries[id].expires > turn
 
     calls = scale.undergo(event).filter(sent => sent.kind == :call and sent.to == neighbor)
     if calls.any(call => call.reports.any(report => report.id == id and report.stamp >= stamp)) {
@@ -271,7 +275,8 @@ spec fn Scale.brings_only_lasting_news(self, id: Id, event: Event) -> Bool {
   every report in message.reports {
     report.id != id
       or @has_seen(report)
-      or report.life > @setup.round() and report.hops + 1 < @setup.yard_size
+      or (report.status == :signed_out or report.life > @setup.round())
+        and report.hops + 1 < @setup.yard_size
   }
 }
 
