@@ -45,6 +45,11 @@
 11. However often a button is pressed, rule 1 still holds for the other hives.
 12. `replace` touches one stand. The step changes nothing in any other scale, and the new scale gets
     nothing from the old one's memory or flash.
+13. A sign-out that one scale has heard reaches every scale that stays connected to it, in any layout
+    and with any silence, so long as messages get through and no scale restarts or is replaced. Only
+    a newer report of that hive stops it.
+14. An old sign-out never undoes a later sign-in or a spare, on a scale that has heard of that since
+    it booted.
 
 ## Other rules that a user would notice
 - The silence is what the script sets. It doesn't adapt to late news, and isn't worked out from the
@@ -101,7 +106,12 @@
   that takes 0s arrives only when the script next lets time pass, for which `wait 0s` is enough.
 - A press isn't a wake. It ages no report, and moves no timer or turn. Its calls do draw on the
   run's one seeded generator, so the luck after it differs from that of a run without it.
-- Signed-in and signed-out reports fill a place on the page, travel and expire alike.
+- Signed-in and signed-out reports fill a place on the page and use up hops alike. A scale tells of
+  a sign-out in its ordinary calls and replies, however old it is, until a newer report of that hive
+  replaces it. It makes no extra calls for that.
+- A scale that has restarted can learn of an old sign-out again, unless restarts have used up its
+  hops. It may also take one that's out of date, until a newer report of that hive reaches it. If
+  those have all expired, it goes on listing the hive as `signed out`.
 - A `signout` or `signin` is logged before its calls are traced. One that's already in force is
   logged, and neither weighs nor calls. On a down scale, either is only logged, as in
   `signin 2: scale 2 is down`, even if it's already in force.

@@ -29,8 +29,9 @@ a count of its boots, and whether it's signed out.
 - **A report counts for a limited time:** an hour of silence by default, plus an allowance that each
   scale adds when it sends the report. That's `2 × (neighbors × pages + 1)` wakes, which covers the
   wait for its next turn, so a distant scale isn't mistaken for a silent one.
-- **Stale gossip dies.** Only a newer stamp renews a report, and an expired one isn't passed on. A
-  report can't be sent as many times as the yard has scales, so restarts can't keep it going round.
+- **Stale gossip dies.** Only a newer stamp renews a report, and a signed-in one isn't passed on
+  once it has expired. No report can be sent as many times as the yard has scales, so restarts can't
+  keep it going round.
 - **A scale that returns has a newer stamp,** and takes its own place in the table again.
 - **A spare is installed with a higher installation number** than the stand has had, such as the date
   and time. Its flash is blank, so that's what makes its reports newer than all of the old scale's.
@@ -41,6 +42,8 @@ a count of its boots, and whether it's signed out.
   others. A press weighs the hive and calls every neighbor at once, so the hive can be lifted
   straight away. The rest learn by gossip, and a sign-out that nobody hears leaves the hive to the
   usual silence.
+- **A sign-out is passed on however old it is,** until a newer report of that hive replaces it. So a
+  scale that was cut off or has restarted can learn of it later.
 
 **The silence has to cover the network's lateness,** or working scales are taken for gone and the
 yard may never settle. With no loss, delays of up to 108 seconds are safe in any yard. For 24 scales
@@ -143,13 +146,13 @@ or a higher installation number. That the simulator starts it so is only tested.
 - When it hears a newly started spare's own report, it counts that hive at once, at the spare's
   weight. Nothing from the replaced scales then brings back their weight or their sign-out.
 - It calls one neighbor at each wake, if it has any, and answers each call about the same page.
-- A message has at most 16 reports. They're of exactly those hives on its page whose reports have
-  life and a hop left, signed in or out, with their stamps, weights and status unchanged.
+- A message has at most 16 reports. They're of exactly those hives on its page whose reports have a
+  hop left, and either have life left or are signed out. Their stamps, weights and status are unchanged.
 - Each report that it sends has used one more hop, and has exactly the life that was left plus the
   allowance. Its own report starts with the silence.
 - Within one round, it sends each report, or a newer one of that hive, to each neighbor. That's
-  proved for its own report, and for others that have a hop and more than a round of life left. Any
-  newer ones that arrive meanwhile need the same.
+  proved for its own report, for a sign-out of any age that has a hop left, and for others that have
+  a hop and more than a round of life left. Any newer ones that arrive meanwhile need the same.
 
 ### Proved of a whole yard
 A hive that's cut off drops out of every average on the other side, within the time in rule 4, and
@@ -181,6 +184,8 @@ all scales are told the same silence and yard size.
   trouble, and are then compared with a [plain model](src/model.tests), on delays up to rule 1's
   limit. They have [6 scales](src/rules.tests), or [17 to 50](src/paged_yards.tests), or at most 20
   in a mesh.
+- **That a sign-out crosses a whole yard** (rule 13). Each hop is proved, but not that there are
+  always enough hops. It's followed through [generated yards](src/sign_outs.tests) of 2 to 60 scales.
 - **That presses don't upset the other hives across a yard** (rule 11). Generated bursts of presses
   are tried on [6 scales](src/rules.tests), with the shortest silence and delays of up to 108 seconds.
 - **That no scale in a yard goes back to an older weight** when a hive's scale is replaced again and

@@ -440,7 +440,7 @@ test "a trace lists a message's reports, and then the signed-out ones" with scen
   expect_trace(input, stdout)
 }
 
-test "a roll has its four parts in order, and a restart forgets them" with scenarios {
+test "a roll has its four parts in order, and a restart forgets the silent hives" with scenarios {
   input = """
     hives 41 42 43 44 45
     layout mesh
@@ -464,7 +464,7 @@ test "a roll has its four parts in order, and a restart forgets them" with scena
       1:00:00  crash 3
      25:00:00  scale 1: counted 1,4; signed out 2; silent 3; not heard 5
      25:00:00  restart 4
-     26:00:00  scale 4: counted 1,4; not heard 2-3,5
+     26:00:00  scale 4: counted 1,4; signed out 2; not heard 3,5
      26:00:00  scale 3 is down
      26:00:00  scale 4 shows 42.500 kg, over 2 hives
 
@@ -941,6 +941,43 @@ test "a scale that was cut off learns of a day-old sign-out" with scenarios {
      25:00:00  mend 1 2
      25:05:00  scale 1: counted 1-2; signed out 3
      25:05:00  scale 1 shows 45.000 kg, over 2 hives
+
+    """
+  with_tool(() => {
+    expect run_command("run", input: input) == CommandResult { stdout }
+  })
+}
+
+test "an old sign-out that comes back undoes neither a sign-in nor a spare" with scenarios {
+  input = """
+    hives 40 50 90 62
+    layout mesh
+    signout 2
+    signout 3
+    wait 1h
+    roll 4
+    remove 4
+    signin 2
+    replace 3
+    wait 1h
+    crash 2
+    wait 1d
+    return 4
+    wait 1h
+    roll 1
+    check
+    """
+  stdout = """
+      0:00:00  signout 2
+      0:00:00  signout 3
+      1:00:00  scale 4: counted 1,4; signed out 2-3
+      1:00:00  remove 4
+      1:00:00  signin 2
+      1:00:00  replace 3
+      2:00:00  crash 2
+     26:00:00  return 4
+     27:00:00  scale 1: counted 1,3-4; silent 2
+     27:00:00  settled: 64.000 kg on scales 1,3-4
 
     """
   with_tool(() => {

@@ -7,8 +7,8 @@
 // A report counts for a limited number of wakes, and only a newer report starts that count again.
 // So a hive whose scale has gone silent drops out everywhere, without anyone announcing it.
 //
-// A report also says whether its hive is signed out. One that does is kept, passed on and expires
-// like any other, and is only left out of the average.
+// A report also says whether its hive is signed out. One that does is left out of the average, and
+// is passed on however old it is, since its scale may be gone and never make another.
 part scale_claims, scale_departure
 
 import ./hive { Id, Kilograms, Status, Weight }
@@ -58,6 +58,7 @@ pub data Report {
   // How many times it has been sent, on its way here. That's fewer than the yard has scales.
   hops: u16,
   // How many more wakes it counts for. This is relative, so that scales need no shared clock.
+  // Nothing goes by a sign-out's life, which may be below 0.
   life: Int,
 }
 
@@ -264,7 +265,7 @@ fn Scale.message(self, kind: Kind, to: Id, page: Page) -> Message {
 // Returns what this scale would tell a neighbor about a hive, if anything.
 fn Scale.report_on(self, id: Id) -> Report? {
   Entry { stamp, weight, status, hops, expires } = try @entries.get(id)
-  if expires <= @now.wake { return none }
+  if status == :signed_in and expires <= @now.wake { return none }
 
   // A scale takes a report only once, so one that has visited the whole yard has nowhere new to go.
   // Without this limit, scales that restart and forget could pass it round forever.

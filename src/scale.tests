@@ -145,7 +145,7 @@ test "a signed-out hive counts nowhere, and its scale still relays and shows the
   expect a.average() == 55 and b.average() == 55 and c.average() == 55
 }
 
-test "a signed-out report is passed on, and expires when a signed-in one would" {
+test "a signed-in report is passed on until it expires, and a sign-out however old it is" {
   status = each(Status.all)
   var a = start(1, [2], 10, status: status), b = start(2, [1], 40)
   swap_news(edit a, 10, edit b)
@@ -153,7 +153,18 @@ test "a signed-out report is passed on, and expires when a signed-in one would" 
     expect b.call(40).reports.first_where(report => report.id == 1)?.status == status
   }
 
-  expect b.call(40).reports.map(report => report.id) == [2]
+  told: List<Id> = if status == :signed_out { [1, 2] } else { [2] }
+  for _ in 0..1000 { expect b.call(40).reports.map(report => report.id) == told }
+  reply = b.receive(Message { kind: :call, from: 1, to: 2, page: 0, reports: [] })
+  expect reply?.reports.map(report => report.id) == told
+}
+
+test "a sign-out stops when it has used its hops" {
+  var a = start(1, [2], 10, status: :signed_out), b = start(2, [3], 40), c = start(3, [2], 40)
+  swap_news(edit a, 10, edit b)
+  swap_news(edit b, 40, edit c)
+  expect c.roll().get(1) == :signed_out
+  expect c.call(40).reports.map(report => report.id) == [2, 3]
 }
 
 test "a press weighs the hive, and calls each neighbor in order about the hive's own page" {

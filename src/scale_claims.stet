@@ -47,9 +47,11 @@ spec fn Scale.is_honest(self, message: Message) -> Bool {
 
 spec fn page_of(id: Id) -> Int { (id - 1) / 16 }
 
-// The hive's report has life and a hop left, whether or not it's signed out.
+// The hive's report has a hop left, and is either a sign-out or has life left.
 spec fn Scale.has_news_of(self, id: Id) -> Bool {
-  @entries.get(id) is some(entry) and @life_left(id) > 0 and entry.hops + 1 < @setup.yard_size
+  @entries.get(id) is some(entry)
+    and (entry.status == :signed_out or @life_left(id) > 0)
+    and entry.hops + 1 < @setup.yard_size
 }
 
 // The sender hasn't changed the report's stamp, weight or status. Each sending uses up one hop, and
