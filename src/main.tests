@@ -984,3 +984,36 @@ test "an old sign-out that comes back undoes neither a sign-in nor a spare" with
     expect run_command("run", input: input) == CommandResult { stdout }
   })
 }
+
+test "a mesh of 100 settles in 2 hours, and again after each change" with scenarios {
+  input = """
+    hives{" 40".repeat(100)}
+    layout mesh
+    wait 2h
+    check
+    weigh 50 90
+    wait 2h
+    check
+    restart 1
+    wait 2h
+    read 1
+    weigh 100 65
+    replace 100
+    wait 2h
+    check
+    """
+  stdout = """
+      2:00:00  settled: 40.000 kg on scales 1-100
+      2:00:00  weigh 50 90
+      4:00:00  settled: 40.500 kg on scales 1-100
+      4:00:00  restart 1
+      6:00:00  scale 1 shows 40.500 kg, over 100 hives
+      6:00:00  weigh 100 65
+      6:00:00  replace 100
+      8:00:00  settled: 40.750 kg on scales 1-100
+
+    """
+  with_tool(() => {
+    expect run_command("run", input: input) == CommandResult { stdout }
+  })
+}
