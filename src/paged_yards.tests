@@ -148,3 +148,35 @@ test "so does a mesh of two pages" (
   var trial = Trial(yard_size, :mesh, [], silence, seed)
   trial.live_through(story)
 }
+
+// Generated numbers are often small, so a mesh's size is counted down from 100.
+type Fewer = Int where 0 <= it <= 83
+type Upset = weigh | restart | replace
+type Upsets = List<(Minutes, Upset, Pick)> where it.size <= 4
+
+test "a mesh of up to 100 settles within 2 hours of its start, and of any change to a hive" (
+  fewer: Fewer,
+  seed: u64,
+  upsets: Upsets,
+) {
+  yard_size: Id = 100 - fewer
+  var trial = Trial(yard_size, :mesh, [], yard.default_silence, seed)
+  trial.expect_right_after(2 * hour)
+  for at, (minutes, upset, pick) in upsets {
+    id = id_for(pick, yard_size)
+    trial.yard.run(minutes * 60)
+    trial.apply(:weigh(id, hive.Kilograms(200 + at)))
+    match upset {
+      :weigh => {}
+      :restart => trial.apply(:restart(id))
+      :replace => trial.apply(:replace(id))
+    }
+
+    trial.expect_right_after(2 * hour)
+  }
+}
+
+fn Trial.expect_right_after(edit self, span: network.Seconds) {
+  @yard.run(span)
+  @model.expect_agreement(edit @yard, spans: 1, span: 0)
+}

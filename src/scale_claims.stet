@@ -282,6 +282,21 @@ spec fn Scale.brings_only_lasting_news(self, id: Id, event: Event) -> Bool {
   }
 }
 
+// A round is very long in a mesh, so no page may have to wait for one. A scale that has at least as
+// many neighbors as the yard has pages calls someone about each page within two wakes per page,
+// however many more neighbors it has.
+pub fn no_page_waits_long(take scale: Scale, page: Page, events: [Event]) -> Bool {
+  proved require page < scale.setup.pages() <= scale.setup.neighbors.size
+  proved require events.count(event => event is :wake(_)) >= 2 * scale.setup.pages()
+  claim result
+
+  for event in events {
+    if scale.undergo(event).any(sent => sent.kind == :call and sent.page == page) { return true }
+  }
+
+  false
+}
+
 spec fn Scale.is_stale_for(self, id: Id, event: Event) -> Bool {
   match event {
     :wake(_) | :press(_, _) => true
