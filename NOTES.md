@@ -50,10 +50,15 @@
     a newer report of that hive stops it.
 14. An old sign-out never undoes a later sign-in or a spare, on a scale that has heard of that since
     it booted.
+15. A script with at most 16 scales and no sign-out prints just what it did in earlier versions.
 
 ## Other rules that a user would notice
 - The silence is what the script sets. It doesn't adapt to late news, and isn't worked out from the
   layout. Rule 4 is the promise of when a silent hive is gone, in a mesh too.
+- On a perfect network with the default silence, a mesh of 100 usually settles within 2 hours, and
+  one of 500 within 8. That's from the start, or after any hive's new weight, restart or replacement.
+- At its wake number w since booting, a scale with n neighbors calls the one in position w mod n,
+  about page (w ÷ n + w mod n) mod the number of pages. Positions and pages count from 0.
 - When the yard is split, each part has its own true average: that of the signed-in hives on running
   scales that can reach each other, directly or through others. A signed-out scale still joins them.
 - A crashed scale's hive stops counting, just like one that was carried away.

@@ -25,7 +25,8 @@ a count of its boots, and whether it's signed out.
   own scale with its installation number and its counts of boots, wakes and presses. Nothing is
   added to a running total, so a lost or repeated message leaves no bias.
 - **Wake about once a minute, weigh the hive, and call one neighbor.** The call and its reply each
-  carry one page of the table, which is at most 16 reports. Neighbors and pages take turns.
+  carry one page of the table, which is at most 16 reports. Neighbors and pages take turns, and the
+  page moves on along with the neighbor, so a scale with many neighbors doesn't linger on one page.
 - **A report counts for a limited time:** an hour of silence by default, plus an allowance that each
   scale adds when it sends the report. That's `2 × (neighbors × pages + 1)` wakes, which covers the
   wait for its next turn, so a distant scale isn't mistaken for a silent one.
@@ -52,9 +53,9 @@ in [NOTES.md](NOTES.md) has the formula, and a script that goes past it gets no 
 
 **A long detour may upset the average for a while,** even on a perfect network, since the silence
 isn't worked out from the layout. In a ring of 50, after `crash 1`, scale 2 gets its news the long
-way round, and drops working hives for about 2 hours. It may also drop hive 1, and then count it
-again for 13 hours. `silence 8h` prevents both in that ring, though a longer silence also keeps
-departed hives longer.
+way round, and may drop working hives for up to half an hour or so. It may also drop hive 1, and then
+count it again for 14 hours. `silence 8h` prevents both in that ring, though a longer silence also
+keeps departed hives longer.
 
 Short messages make large yards slow. These are rough simulated times, with the default silence and
 a perfect network. They depend on a grid's shape, and on which hive it is.
@@ -153,6 +154,8 @@ or a higher installation number. That the simulator starts it so is only tested.
 - Within one round, it sends each report, or a newer one of that hive, to each neighbor. That's
   proved for its own report, for a sign-out of any age that has a hop left, and for others that have
   a hop and more than a round of life left. Any newer ones that arrive meanwhile need the same.
+- If it has at least as many neighbors as the yard has pages, as in a mesh, it calls someone about
+  each page within two wakes per page. In a mesh of 500 that's 64 wakes, where a round is 15,968.
 
 ### Proved of a whole yard
 A hive that's cut off drops out of every average on the other side, within the time in rule 4, and
@@ -186,6 +189,8 @@ all scales are told the same silence and yard size.
   in a mesh.
 - **That a sign-out crosses a whole yard** (rule 13). Each hop is proved, but not that there are
   always enough hops. It's followed through [generated yards](src/sign_outs.tests) of 2 to 60 scales.
+- **How soon a mesh settles.** [Generated meshes](src/paged_yards.tests) of 17 to 100 get 2 hours,
+  and [one of 500](test/run.sh) gets 8. The other times above were only measured.
 - **That presses don't upset the other hives across a yard** (rule 11). Generated bursts of presses
   are tried on [6 scales](src/rules.tests), with the shortest silence and delays of up to 108 seconds.
 - **That no scale in a yard goes back to an older weight** when a hive's scale is replaced again and

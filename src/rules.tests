@@ -212,7 +212,7 @@ fn spells_of_counting(id: Id, seen: [Map<Id, Weight>]) -> List<Bool> {
 // README.md warns of this. Hive 1 comes back only if its last report set off the long way round, as
 // it does with this seed.
 test "a detour longer than the silence drops a working hive and brings back a departed one" {
-  hasty = beside_a_crash(silence: 60, seed: 1)
+  hasty = beside_a_crash(silence: 60, seed: 3)
   expect spells_of_counting(50, hasty) == [true, false, true]
   expect spells_of_counting(1, hasty) == [true, false, true, false]
 }

@@ -288,9 +288,13 @@ fn Setup.allowance(self) -> Int { 2 * (@neighbors.size * @page_count() + 1) }
 fn Setup.page_count(self) -> Int { @yard_size.ceil_div(page_size) }
 
 // Says who is called at this wake, and about which page. Each neighbor is offered each page in
-// turn, and not at random, so that there's a limit to how long news can wait.
+// turn, and not at random, so that there's a limit to how long news can wait. The page moves on
+// along with the neighbor, or a scale with many neighbors would spend hours on one page. Each pass
+// through the neighbors starts one page later than the last.
 fn Setup.turn(self, wake: Int) -> (Id, Page) {
   require @neighbors.size > 0, wake >= 0
 
-  (@neighbors[wake % @neighbors.size], wake / @neighbors.size % @page_count())
+  pass = wake / @neighbors.size
+  position = wake % @neighbors.size
+  (@neighbors[position], (pass + position) % @page_count())
 }

@@ -78,6 +78,11 @@ test "each neighbor is offered each page in turn" {
   expect turns.sorted() == [(2, 0), (2, 1), (2, 2), (2, 3), (3, 0), (3, 1), (3, 2), (3, 3)]
 }
 
+test "with one page, the neighbors are called in the order that saved scripts rely on" {
+  var scale = start(1, [5, 2, 16], 40, yard_size: 16)
+  for neighbor in [2, 16, 5, 2, 16, 5] { expect scale.call(40).to == neighbor }
+}
+
 test "the last id is on the last page" {
   var scale = start(hive.max_id, [1], 40, yard_size: hive.max_id), offered = 0
   for _ in 0..4096 { offered += scale.call(40).reports.size }

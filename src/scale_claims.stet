@@ -75,7 +75,7 @@ spec fn Setup.is_turn_of(self, wake: Int, neighbor: Id, page: Int) -> Bool {
   @neighbors.size > 0
     and wake >= 0
     and neighbor == @neighbors[wake % @neighbors.size]
-    and page == wake / @neighbors.size % @pages()
+    and page == (wake / @neighbors.size + wake % @neighbors.size) % @pages()
 }
 
 // The first wake after `wake` at which this page goes to the neighbor in this position.
@@ -84,9 +84,28 @@ spec fn Setup.next_turn(self, wake: Int, position: Int, page: Int) -> Int {
   claim wake < result <= wake + @round()
   claim @is_turn_of(result, @neighbors[position], page)
 
-  place = page * @neighbors.size + position
+  pass = (page - position).floor_mod(@pages())
+  place = pass * @neighbors.size + position
   rounds = wake / @round() + if place > wake % @round() { 0 } else { 1 }
+  prove (rounds * @round() + place) / @neighbors.size == rounds * @pages() + pass
+  prove (rounds * @round() + place) % @neighbors.size == position
+  prove (pass + position) % @pages() == page
+  prove (rounds * @pages() + pass + position) % @pages() == page
   rounds * @round() + place
+}
+
+// The first wake after `wake` at which this page goes to anyone. That's in the next pass through
+// the neighbors, if it isn't in this one.
+spec fn Setup.next_turn_of_page(self, wake: Int, page: Int) -> Int {
+  require wake >= 0, 0 <= page < @pages() <= @neighbors.size
+  claim wake < result <= wake + 2 * @pages()
+  claim @is_turn_of(result, @neighbors[result % @neighbors.size], page)
+
+  pass = (wake + 1) / @neighbors.size
+  position = (wake + 1) % @neighbors.size
+  ahead = (page - pass - position).floor_mod(@pages())
+  if position + ahead < @neighbors.size { return pass * @neighbors.size + position + ahead }
+  (pass + 1) * @neighbors.size + (page - pass - 1).floor_mod(@pages())
 }
 
 // Anything that can happen to a scale while it keeps running.
@@ -290,7 +309,11 @@ pub fn no_page_waits_long(take scale: Scale, page: Page, events: [Event]) -> Boo
   proved require events.count(event => event is :wake(_)) >= 2 * scale.setup.pages()
   claim result
 
-  for event in events {
+  spec turn = scale.setup.next_turn_of_page(scale.now.wake, page)
+  for at, event in events {
+    invariant scale.setup == (old scale).setup and scale.now.wake < turn
+    invariant scale.now.wake == (old scale).now.wake + events[..at].count(past => past is :wake(_))
+
     if scale.undergo(event).any(sent => sent.kind == :call and sent.page == page) { return true }
   }
 
