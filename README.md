@@ -41,10 +41,16 @@ a count of its boots, and whether it's signed out.
 - **A button signs the hive out or in.** Every hive starts signed in. One that's signed out doesn't
   count, even on its own scale, which still wakes, relays, answers and shows the average of the
   others. A press weighs the hive and calls every neighbor at once, so the hive can be lifted
-  straight away. The rest learn by gossip, and a sign-out that nobody hears leaves the hive to the
-  usual silence.
+  straight away if a neighbor that's staying hears it. The rest learn from that one by gossip, and a
+  sign-out that nobody hears leaves the hive to the usual silence.
 - **A sign-out is passed on however old it is,** until a newer report of that hive replaces it. So a
   scale that was cut off or has restarted can learn of it later.
+
+**News can't leave a scale that has been carried off.** If you sign out two neighbors and lift both
+at once, the only scale that heard one of them may be the other. The yard then counts that hive until
+its silence runs out, and lists it as `silent`. The safe way is to press all the buttons, and lift
+the hives once a scale that's staying has them all as `signed out` in its roll. If lifting them will
+split the yard, check a scale in each part.
 
 **The silence has to cover the network's lateness,** or working scales are taken for gone and the
 yard may never settle. With no loss, delays of up to 108 seconds are safe in any yard. For 24 scales

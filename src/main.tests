@@ -1017,3 +1017,60 @@ test "a mesh of 100 settles in 2 hours, and again after each change" with scenar
     expect run_command("run", input: input) == CommandResult { stdout }
   })
 }
+
+test "two neighbors that are lifted at once take the further one's sign-out with them"
+    with scenarios {
+  input = """
+    hives 40 50 90
+    wait 1h
+    signout 3
+    signout 2
+    remove 3
+    remove 2
+    wait 1h
+    read 1
+    wait 1h
+    roll 1
+    """
+  stdout = """
+      1:00:00  signout 3
+      1:00:00  signout 2
+      1:00:00  remove 3
+      1:00:00  remove 2
+      2:00:00  scale 1 shows 65.000 kg, over 2 hives
+      3:00:00  scale 1: counted 1; signed out 2; silent 3
+
+    """
+  with_tool(() => {
+    expect run_command("run", input: input) == CommandResult { stdout }
+  })
+}
+
+test "they can be lifted once a scale that's staying has both as signed out" with scenarios {
+  input = """
+    hives 40 50 90
+    wait 1h
+    signout 3
+    signout 2
+    wait 5m
+    roll 1
+    remove 3
+    remove 2
+    read 1
+    wait 1h
+    read 1
+    """
+  stdout = """
+      1:00:00  signout 3
+      1:00:00  signout 2
+      1:05:00  scale 1: counted 1; signed out 2-3
+      1:05:00  remove 3
+      1:05:00  remove 2
+      1:05:00  scale 1 shows 40.000 kg, over 1 hive
+      2:05:00  scale 1 shows 40.000 kg, over 1 hive
+
+    """
+  with_tool(() => {
+    expect run_command("run", input: input) == CommandResult { stdout }
+  })
+}
