@@ -33,3 +33,15 @@ test "a row with every even hive signed out is shown in little memory" {
   expect Console.lines == yard_size / 2 + 2 + yard_size
   expect Console.bytes > 2 * memory_limit
 }
+
+// Scale 1 hears all, so the rest stay in one group whichever are taken out.
+test "no table needs more memory, whatever scatters its ids and whichever step prints it" {
+  trouble = each("signout", "crash", "remove", "cut 1")
+  stride = each(2, 3)
+  var steps = ""
+  for id in 2..=yard_size { steps.add("link 1 {id}\n") }
+  for id in stride..=yard_size by stride { steps.add("{trouble} {id}\n") }
+  play_in_little_memory(steps + each("show", "check", "settle 1s"))
+  expect Console.lines == yard_size / stride + 2 + yard_size
+  expect Console.bytes > memory_limit
+}
