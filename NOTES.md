@@ -128,4 +128,5 @@
   `reports on 1-4 (2,4 signed out)`.
 - A roll changes nothing, leaves out its empty parts, and is quick in the largest yard. On a down
   scale it prints `scale 3 is down`. `roll`, `signout` and `signin` refuse a bad number as `read` does.
-- The table's rows stay whole, however long.
+- The table's rows stay whole, however long. The memory that it takes grows with the yard, and not
+  with the amount printed.

@@ -116,7 +116,7 @@ A roll puts each hive of the yard in one part, by the newest report that the sca
 
 **Scattered ids in a huge yard make the table very large.** `show`, and a failed `settle` or `check`,
 print every row whole, and only consecutive ids are shortened. With every other hive signed out in a
-new row of 8,000, the table takes about 300 MB of memory. That grows with the square of the yard.
+new row of 65,535, that's 12.5 GB of output. It's printed a row at a time, in under 100 MB of memory.
 
 **Many presses at once in a large mesh take a lot of memory,** since each calls every scale. Signing
 out all of a mesh of 2,000 in one second takes 3 to 5 GB, or 0.5 GB with `wait 0s` after each.

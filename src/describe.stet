@@ -2,8 +2,8 @@
 import unicode
 import ./hive { Id, Kilograms, Weight }
 import ./scale { Message, Scale, Standing }
-import ./truth
-import ./yard { Absence, Fate, Yard }
+import ./truth { Group }
+import ./yard { Absence, Fate, Stand, Yard }
 
 // Writes seconds as hours, minutes and seconds, such as 26:05:00.
 pub fn clock(seconds: Int) -> Text {
@@ -57,26 +57,53 @@ pub fn agreement(yard: Yard) -> Text {
     .join("; ")
 }
 
-// Returns a table that sets what each scale shows beside the truth.
-pub fn survey(yard: Yard) -> Text {
+// Writes a table that sets what each scale shows beside the truth, a line at a time.
+//
+// A row's state may list half of the yard, so only one is held at once. It's the last column, and
+// the others can be lined up without it.
+pub fn survey(yard: Yard, write_line: fn(Str)) {
+  groups = truth.groups(yard)
+  var group_of = Map<Id, Size>()
+  for at, group in groups {
+    for id in group.members { group_of[id] = at }
+  }
+
+  signed_in = groups.map(group => runs_of(group.weights.keys()))
+  left_columns = figures(yard, groups)
+  lines = left_columns.lines()
+  write_line("{lines[0]}  state")
+  for stand in yard.stands {
+    id = stand.setup.id
+    match group_of.get(id) {
+      some(at) => write_line("{lines[id]}  {state(stand, groups[at].weights, signed_in[at])}")
+      none => write_line("{lines[id]}  down")
+    }
+  }
+}
+
+// Returns the table without its last column. After the heading, line n is scale n's.
+fn figures(yard: Yard, groups: [Group]) -> Text {
   // These rows stay for the scales that are in no group.
   var rows: List<List<Text>> =
-    yard.stands.map(stand => ["{stand.setup.id}", "{stand.weight}", "-", "-", "down"])
-  for group in truth.groups(yard) {
+    yard.stands.map(stand => ["{stand.setup.id}", "{stand.weight}", "-", "-"])
+  for group in groups {
     true_average = cell(hive.average(group.weights.values()))
-    signed_in = runs_of(group.weights.keys())
     for id in group.members {
       stand = yard.stand(id)
       running = stand.scale else panic("a group's scales are running")
-      away = if stand.is_away { "away, " } else { "" }
-      signed_out = if stand.status == :signed_out { "signed out, " } else { "" }
-      state = "{away}{signed_out}{verdict(running, group.weights, signed_in)}"
-      rows[id - 1] = ["{id}", "{stand.weight}", cell(running.average()), true_average, state]
+      rows[id - 1] = ["{id}", "{stand.weight}", cell(running.average()), true_average]
     }
   }
 
-  rows.insert(0, ["scale", "hive kg", "shows", "truth", "state"])
+  rows.insert(0, ["scale", "hive kg", "shows", "truth"])
   unicode.format_table(rows, [:right, :right, :right, :right])
+}
+
+fn state(stand: Stand, real: Map<Id, Weight>, real_ids: [Run]) -> Text {
+  running = stand.scale else panic("a group's scales are running")
+  away = if stand.is_away { "away, " } else { "" }
+  signed_out = if stand.status == :signed_out { "signed out, " } else { "" }
+  "{away}{signed_out}{verdict(running, real, real_ids)}"
 }
 
 fn cell(average: Kilograms?) -> Text {

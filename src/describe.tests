@@ -55,8 +55,8 @@ test "the table names exactly the hives that each scale has wrong" (
   story: List<(Trouble, Minutes)>,
 ) {
   (model, yard) = live_through(story, seed, silence: 60)
-  table_text = survey(yard)
-  rows = table_text.lines()
+  var rows = List<Text>()
+  survey(yard, line => rows.push(line))
   ids = List<Id>.filled_by(yard_size, index => index + 1)
   for id in ids {
     running = yard.stand(id).scale else continue

@@ -1074,3 +1074,32 @@ test "they can be lifted once a scale that's staying has both as signed out" wit
     expect run_command("run", input: input) == CommandResult { stdout }
   })
 }
+
+test "each of the table's columns is as wide as its widest cell, even in the last row"
+    with scenarios {
+  input = """
+    hives 40 41 42 43 44 45 1000000
+    signout 2
+    signout 4
+    signout 6
+    show
+    """
+  stdout = """
+      0:00:00  signout 2
+      0:00:00  signout 4
+      0:00:00  signout 6
+      0:00:00  the yard:
+               scale      hive kg        shows       truth  state
+                   1       40.000       40.000  250031.500  misses 3,5,7
+                   2       41.000            -  250031.500  signed out, misses 1,3,5,7
+                   3       42.000       42.000  250031.500  misses 1,5,7
+                   4       43.000            -  250031.500  signed out, misses 1,3,5,7
+                   5       44.000       44.000  250031.500  misses 1,3,7
+                   6       45.000            -  250031.500  signed out, misses 1,3,5,7
+                   7  1000000.000  1000000.000  250031.500  misses 1,3,5
+
+    """
+  with_tool(() => {
+    expect run_command("run", input: input) == CommandResult { stdout }
+  })
+}

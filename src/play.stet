@@ -71,5 +71,5 @@ fn log(now: Int, text: Str) {
 
 fn show(yard: Yard, title: Str) {
   log(yard.now, title)
-  for line in describe.survey(yard).lines() { Console.print("{" ".repeat(clock_width)}  {line}") }
+  describe.survey(yard, line => Console.print("{" ".repeat(clock_width)}  {line}"))
 }
