@@ -188,10 +188,19 @@ fn without(runs: [Run], ids: [Id]) -> List<Run> {
   left
 }
 
+// One table may list two billion runs, so this makes no text for each.
 fn list_runs(runs: [Run]) -> Text {
-  runs
-    .map(run => if run.first == run.last { "{run.first}" } else { "{run.first}-{run.last}" })
-    .join(",")
+  var text = ""
+  for at, run in runs {
+    if at > 0 { text.push(',') }
+    text.add_int(run.first)
+    if run.last != run.first {
+      text.push('-')
+      text.add_int(run.last)
+    }
+  }
+
+  text
 }
 
 expect clock(0) == "0:00:00" and clock(26 * 3600 + 305) == "26:05:05"
