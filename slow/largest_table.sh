@@ -1,6 +1,6 @@
 #!/bin/sh
 # Has the built program, $PROGRAM, print a table of 12.5 GB, which is only counted. It runs in an
-# empty folder.
+# empty folder. It can take over a minute, so it's run by hand.
 set -eu
 
 {
