@@ -139,8 +139,8 @@ or a higher installation number. That the simulator starts it so is only tested.
 - Another copy of a message changes no weight, whatever happened in between.
 - Only a newer report can keep a hive in its average for longer, or bring the hive back. One that
   arrives late can do so even if the hive has since left.
-- A newer report with life left gets its hive counted at the new weight, or left out if it's signed
-  out. That's proved for a message with just one report of that hive.
+- A newer report with life left gets its hive counted at the new weight, and a newer sign-out of any
+  age gets it left out. That's proved for a message with just one report of that hive.
 - What it shows is the average, to the nearest gram and with a tie rounded up, of one weight for
   each hive that it counts. It shows none just when it counts none.
 - It counts a hive just when the report that it holds is signed in and hasn't expired. Its roll has

@@ -162,7 +162,8 @@ pub fn outlasts_stale_gossip(take scale: Scale, id: Id, events: [Event]) -> Bool
 // A fresh report gets its hive counted at the new weight, whether or not it had been dropped or
 // signed out. If the report says that it's signed out, the hive is left out at once.
 pub fn returns_are_counted(take scale: Scale, message: Message, fresh: Report) -> Bool {
-  proved require fresh.id != scale.setup.id and fresh.life > 0 and not scale.has_seen(fresh)
+  proved require fresh.id != scale.setup.id and not scale.has_seen(fresh)
+  proved require fresh.life > 0 or fresh.status == :signed_out
   proved require message.reports.has(fresh)
   proved require every report in message.reports { report.id != fresh.id or report == fresh }
   claim result

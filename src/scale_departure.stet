@@ -60,6 +60,8 @@ pub fn World.press(edit self, id: Id, status: Status, weight: Weight) {
   var scale = @running(id) else return
   calls = scale.press(status, weight)
   @members[id] = Member { scale, woke_at: @members[id].woke_at }
+  prove @departure.bounds_member(@members[id], @now)
+  prove every message in calls { @departure.bounds_message(Sent { message, at: @now }) }
   @sent.append(calls.map(message => Sent { message, at: @now }))
 }
 
