@@ -1,12 +1,7 @@
 # Notes
 
 ## Open questions about the spec
-- **Can a real spare be told one more thing when it's installed?** The ticket for `replace` lists its
-  number, neighbors and silence. It's also given an *installation number*, which has to be higher
-  than any that the stand has had. The date and time would do, so nothing is needed from the old
-  scale. Without it, two blank scales look alike, and a neighbor that gets a late message from each
-  can't tell which came last. Rules 2 and 10 would then break, so they were kept. A spare that's
-  given too low a number is ignored by each scale that has heard the old one, until that restarts.
+None.
 
 ## Rules that must always hold
 1. Once the weights hold steady and messages get through, every scale shows the true average of the
@@ -51,6 +46,9 @@
 14. An old sign-out never undoes a later sign-in or a spare, on a scale that has heard of that since
     it booted.
 15. A script with at most 16 scales and no sign-out prints just what it did in earlier versions.
+16. Whoever installs a real spare gives it the date and time as its *installation number*, so that
+    it's higher than any that the stand has had. Rules 2, 10 and 14 rely on that. A spare that's given
+    too low a number is ignored by each scale that holds a report from the old one.
 
 ## Other rules that a user would notice
 - The silence is what the script sets. It doesn't adapt to late news, and isn't worked out from the
