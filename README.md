@@ -34,7 +34,7 @@ a count of its boots, and whether it's signed out.
   once it has expired. No report can be sent as many times as the yard has scales, so restarts can't
   keep it going round.
 - **A scale that returns has a newer stamp,** and takes its own place in the table again.
-- **A spare is installed with a higher installation number** than the stand has had, such as the date
+- **A spare is installed with a higher installation number** than the stand has had, which is the date
   and time. Its flash is blank, so that's what makes its reports newer than all of the old scale's.
   It needs nothing from the old scale, and the others learn of it by gossip. `replace` picks the
   number itself, but **whoever installs a real spare has to give it one**.
@@ -63,17 +63,23 @@ way round, and may drop working hives for up to half an hour or so. It may also 
 count it again for 14 hours. `silence 8h` prevents both in that ring, though a longer silence also
 keeps departed hives longer.
 
-Short messages make large yards slow. These are rough simulated times, with the default silence and
-a perfect network. They depend on a grid's shape, and on which hive it is.
+Short messages make large yards slow. These are the median simulated times that `settle` took, with
+the default silence and a perfect network. Each change was to a random hive, at a random time in the
+day after the yard first settled. One run may take half as long, or two to three times as long.
 
-| Scales | A new weight is everywhere in | A crashed scale is gone everywhere in |
-|-:|-:|-:|
-| grid of 24 | 13 minutes | 3 hours |
-| grid of 100 | 1 hour | 18 hours |
-| grid of 500 | 12 hours | 5 to 9 days |
-| mesh of 24 | 22 minutes | 7 hours |
-| mesh of 100 | 2 hours | 5 days |
-| mesh of 500 | 8 hours | 6 months |
+| Scales | From the start | After a new weight | After a restart | After a crash |
+|-:|-:|-:|-:|-:|
+| row of 24 | 34 minutes | 26 minutes | 2 minutes | 5 hours |
+| row of 100 | 9 hours | 6 hours | 9 minutes | 2 days |
+| grid of 24, 6 wide | 13 minutes | 10 minutes | 2 minutes | 3 hours |
+| grid of 100, 10 wide | 83 minutes | 66 minutes | 8 minutes | 16 hours |
+| grid of 500, 25 wide | 15 hours | 11 hours | 96 minutes | 7 days |
+| mesh of 24 | 9 minutes | 6 minutes | 2 minutes | 7 hours |
+| mesh of 100 | 35 minutes | 18 minutes | 7 minutes | 5 days |
+| mesh of 500 | 3 hours | 75 minutes | 32 minutes | 11 weeks |
+
+A restart is quick because only that scale has anything to learn. If its hive's weight has changed
+too, allow for both. Each time is of 41 runs, or 21 with 500 scales, where a crash had only 5 to 8.
 
 ## Scripts
 A script has one command on each line, and `#` starts a comment. A line ends with LF, CR LF or a lone
@@ -148,7 +154,7 @@ or a higher installation number. That the simulator starts it so is only tested.
 - A press makes a newer report, and calls each neighbor, lowest first, about the hive's own page. It
   changes no other hive's report, ages none and moves no turn. One that's already in force changes
   nothing, and nothing but a press signs a running scale out or in.
-- The last press wins (rule 10). Once it has heard a neighbor's press, nothing from before that
+- The last press wins (rules 10 and 14). Once it has heard a neighbor's press, nothing from before that
   makes it count a hive that was signed out, or brings back an older weight or an older sign-out.
 - When it hears a newly started spare's own report, it counts that hive at once, at the spare's
   weight. Nothing from the replaced scales then brings back their weight or their sign-out.
@@ -210,11 +216,13 @@ all scales are told the same silence and yard size.
   scale's count of boots at each restart, keeping its sign-out in flash, stopping a replaced scale's
   timer, delivering its messages to the spare, the wording of a roll and its `not heard` part, and
   which meshes are refused, at which line.
+- **That a table's memory doesn't grow with the amount printed,** on
+  [2,000 scales](src/large_tables.tests). [The largest table](slow/largest_table.sh) is run by hand.
 - **That line endings make no difference** (rule 8), on generated scripts that mix them.
 - **That the trace logs the right copies as lost,** at the right time and for the right reason
   (rule 9), and changes nothing else. [Generated scripts](src/play.tests) have each copy followed.
 - **That a run replays** (rule 7). The compiler also checks that playing a script uses no real clock
-  and no unseeded chance.
+  and no unseeded chance. Recorded runs check that small yards run as they used to (rule 15).
 
 No rule is left to a check at run time. Overflow and indexes are guarded where they aren't proved
 safe, and the proofs say nothing of a call that panics.
