@@ -59,9 +59,9 @@ in [NOTES.md](NOTES.md) has the formula, and a script that goes past it gets no 
 
 **A long detour may upset the average for a while,** even on a perfect network, since the silence
 isn't worked out from the layout. In a ring of 50, after `crash 1`, scale 2 gets its news the long
-way round, and may drop working hives for up to half an hour or so. It may also drop hive 1, and then
-count it again for 14 hours. `silence 8h` prevents both in that ring, though a longer silence also
-keeps departed hives longer.
+way round, and may drop working hives, usually for under half an hour but sometimes for an hour. It
+may also drop hive 1, and then count it again for 14 hours. `silence 8h` prevents both in that ring,
+though a longer silence also keeps departed hives longer.
 
 Short messages make large yards slow. These are the median simulated times that `settle` took, with
 the default silence and a perfect network. Each change was to a random hive, at a random time in the
