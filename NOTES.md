@@ -6,7 +6,8 @@ None.
 ## Rules that must always hold
 1. Once the weights hold steady and messages get through, every scale shows the true average of the
    signed-in hives that it's connected to, and keeps showing it. If there are none, it shows no
-   average. Messages get through if, in seconds,
+   average. However often one hive's button is pressed, that still holds for the other hives.
+   Messages get through if, in seconds,
 
        lateness < 57 + 51 × shortest round + 57 × minutes of silence ÷ (scales − 1)
 
@@ -19,8 +20,10 @@ None.
    - The reason is that a report has to be replaced before its life ends. At each of up to
      scales − 1 hops, the next one may wait a round of 63-second wakes and then be late. The old one
      gained at least 2 × round + 1 wakes there, which may take only 57 seconds each.
-2. A lost, late or repeated message leaves no mark on the average. An older weight never replaces a
-   newer one. All that a replaced scale said is older than anything that its replacement says.
+2. The newest report of a hive wins, so a lost, late or repeated message leaves no mark on the
+   average. Until it restarts, a scale that has heard of a weight, a press or a spare never goes back
+   to anything from before it, however close together they were. All that a replaced scale said is
+   older than anything that its replacement says.
 3. No hive is counted twice.
 4. A scale that stays silent drops out of every average. Stale gossip can't keep it there forever,
    even when it goes round among scales that restart and forget. In seconds, it's gone within
@@ -34,21 +37,14 @@ None.
 8. A script gives the same output, mistakes and exit code, whichever line endings it was saved with.
 9. The trace accounts for every copy that reaches a scale: it's either heard, or logged as lost
    exactly once, and never both.
-10. The last press of a button wins. Until it restarts, a scale that has heard of a press never goes
-    back to anything from before it, however close together the presses, and however late or often
-    messages arrive, and even if the scale was replaced between them.
-11. However often a button is pressed, rule 1 still holds for the other hives.
-12. `replace` touches one stand. The step changes nothing in any other scale, and the new scale gets
+10. `replace` touches one stand. The step changes nothing in any other scale, and the new scale gets
     nothing from the old one's memory or flash.
-13. A sign-out that one scale has heard reaches every scale that stays connected to it, in any layout
+11. A sign-out that one scale has heard reaches every scale that stays connected to it, in any layout
     and with any silence, so long as messages get through and no scale restarts or is replaced. Only
     a newer report of that hive stops it.
-14. An old sign-out never undoes a later sign-in or a spare, on a scale that has heard of that since
-    it booted.
-15. A script with at most 16 scales and no sign-out prints just what it did in earlier versions.
-16. Whoever installs a real spare gives it the date and time as its *installation number*, so that
-    it's higher than any that the stand has had. Rules 2, 10 and 14 rely on that. A spare that's given
-    too low a number is ignored by each scale that holds a report from the old one.
+12. Whoever installs a real spare gives it the date and time as its *installation number*, so that
+    it's higher than any that the stand has had. Rule 2 relies on that. A spare that's given too low
+    a number is ignored by each scale that holds a report from the old one.
 
 ## Other rules that a user would notice
 - The silence is what the script sets. It doesn't adapt to late news, and isn't worked out from the

@@ -154,7 +154,7 @@ or a higher installation number. That the simulator starts it so is only tested.
 - A press makes a newer report, and calls each neighbor, lowest first, about the hive's own page. It
   changes no other hive's report, ages none and moves no turn. One that's already in force changes
   nothing, and nothing but a press signs a running scale out or in.
-- The last press wins (rules 10 and 14). Once it has heard a neighbor's press, nothing from before that
+- The last press wins (rule 2). Once it has heard a neighbor's press, nothing from before that
   makes it count a hive that was signed out, or brings back an older weight or an older sign-out.
 - When it hears a newly started spare's own report, it counts that hive at once, at the spare's
   weight. Nothing from the replaced scales then brings back their weight or their sign-out.
@@ -185,7 +185,7 @@ all scales are told the same silence and yard size.
 - Each copy of a message that it delivers is either given to a scale or reported as lost, once and
   never both ([src/yard.stet](src/yard.stet)).
 - Replacing a scale changes no link and no other scale's memory or flash, sends nothing, and leaves
-  the hive's weight and place alone (rule 12). The new scale is running, and knows only its own hive,
+  the hive's weight and place alone (rule 10). The new scale is running, and knows only its own hive,
   which it counts at the weight that it has now ([src/yard.stet](src/yard.stet)). That the other
   scales' timers and the messages on their way are left alone is only tested.
 - A replacement keeps the stand's id, neighbors and silence, and picks an installation number that's
@@ -199,11 +199,11 @@ all scales are told the same silence and yard size.
   trouble, and are then compared with a [plain model](src/model.tests), on delays up to rule 1's
   limit. They have [6 scales](src/rules.tests), or [17 to 50](src/paged_yards.tests), or at most 20
   in a mesh.
-- **That a sign-out crosses a whole yard** (rule 13). Each hop is proved, but not that there are
+- **That a sign-out crosses a whole yard** (rule 11). Each hop is proved, but not that there are
   always enough hops. It's followed through [generated yards](src/sign_outs.tests) of 2 to 60 scales.
 - **How soon a mesh settles.** [Generated meshes](src/paged_yards.tests) of 17 to 100 get 2 hours,
   and [one of 500](test/run.sh) gets 8. The other times above were only measured.
-- **That presses don't upset the other hives across a yard** (rule 11). Generated bursts of presses
+- **That presses don't upset the other hives across a yard** (rule 1). Generated bursts of presses
   are tried on [6 scales](src/rules.tests), with the shortest silence and delays of up to 108 seconds.
 - **That no scale in a yard goes back to an older weight** when a hive's scale is replaced again and
   again (rule 2), on [6 scales](src/rules.tests) with lost, late and repeated messages. The other
@@ -222,7 +222,7 @@ all scales are told the same silence and yard size.
 - **That the trace logs the right copies as lost,** at the right time and for the right reason
   (rule 9), and changes nothing else. [Generated scripts](src/play.tests) have each copy followed.
 - **That a run replays** (rule 7). The compiler also checks that playing a script uses no real clock
-  and no unseeded chance. Recorded runs check that small yards run as they used to (rule 15).
+  and no unseeded chance. Recorded runs check that small yards run as they used to.
 
 No rule is left to a check at run time. Overflow and indexes are guarded where they aren't proved
 safe, and the proofs say nothing of a call that panics.
