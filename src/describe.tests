@@ -1,5 +1,5 @@
 import ./layout { Layout }
-import ./model { Model }
+import ./trials { Trial }
 import ./yard { Change, Plan }
 
 const yard_size = 20
@@ -29,10 +29,10 @@ fn ids_after(words: Str, row: Str) -> List<Int> {
   ids
 }
 
-fn live_through(story: [(Trouble, Minutes)], seed: u64, silence: Int) -> (Model, Yard) {
+// The wait comes before each trouble, so that the scales haven't caught up with the last one.
+fn just_after(story: [(Trouble, Minutes)], seed: u64, silence: Int) -> Trial {
   weights = List<hive.Weight>.filled(yard_size, 40)
-  var model = Model(Plan { weights, links: Layout.grid(4).links(yard_size), silence, seed })
-  var yard = Yard(model.plan)
+  var trial = Trial(Plan { weights, links: Layout.grid(4).links(yard_size), silence, seed })
   for (trouble, minutes) in story {
     change: Change = match trouble {
       :weigh(id) => :weigh(id, 50)
@@ -42,19 +42,18 @@ fn live_through(story: [(Trouble, Minutes)], seed: u64, silence: Int) -> (Model,
       :press(id, status) => :press(id, status)
     }
 
-    yard.run(minutes * 60)
-    model.apply(change)
-    yard.apply(change)
+    trial.yard.run(minutes * 60)
+    trial.apply(change)
   }
 
-  (model, yard)
+  trial
 }
 
 test "the table names exactly the hives that each scale has wrong" (
   seed: u64,
   story: List<(Trouble, Minutes)>,
 ) {
-  (model, yard) = live_through(story, seed, silence: 60)
+  Trial { model, yard } = just_after(story, seed, silence: 60)
   var rows = List<Text>()
   survey(yard, line => rows.push(line))
   ids = List<Id>.filled_by(yard_size, index => index + 1)
@@ -75,7 +74,7 @@ test "a roll has each hive in one part, and leaves out the empty parts" (
   seed: u64,
   story: List<(Trouble, Minutes)>,
 ) {
-  (_, yard) = live_through(story, seed, silence: 1)
+  Trial { yard, .. } = just_after(story, seed, silence: 1)
   ids = List<Id>.filled_by(yard_size, index => index + 1)
   for id in ids {
     running = yard.stand(id).scale else continue

@@ -9,10 +9,9 @@ import ./layout { Layout }
 import ./model { is_timely, round_of }
 import ./network { Network }
 import ./scale { Message, Scale, Setup, Stamp }
+import ./trials { hour }
 import ./truth
 import ./yard { Plan, Yard }
-
-const hour = 3600
 
 // `lost` is how many calls in a row are lost, of those to one neighbor about one page.
 data Spell { delay: Int, lost: Int, lasts: Int }

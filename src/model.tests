@@ -2,9 +2,7 @@
 // program's code, and the yard is only compared with it.
 import ./hive { Id, Weight }
 import ./layout { Link }
-import ./network { Network }
-import ./truth
-import ./yard { Change, Plan, Yard }
+import ./yard { Change, Plan }
 
 // How many wakes a scale takes to call each of its neighbors about each page.
 pub fn round_of(neighbor_count: Int, yard_size: Id) -> Int {
@@ -53,6 +51,8 @@ fn Model.hears(self, a: Id, b: Id) -> Bool {
   @plan.links.has(link) and not @cuts.has(link)
 }
 
+pub fn Model.is_down(self, id: Id) -> Bool { @down.has(id) }
+
 pub fn Model.is_signed_out(self, id: Id) -> Bool { @signed_out.has(id) }
 
 // Returns the scales that a running scale can reach, in order and including itself.
@@ -75,15 +75,6 @@ pub fn Model.counted_by(self, id: Id) -> Map<Id, Weight> {
   Map.of(signed_in, other => (other, @weights[other - 1]))
 }
 
-// Compares what `settle` and `check` go by with the model.
-pub fn Model.expect_same_groups(self, yard: Yard) {
-  for group in truth.groups(yard) {
-    for id in group.members {
-      expect group.members == @connected_to(id) and group.weights == @counted_by(id)
-    }
-  }
-}
-
 // The round of each scale that has a neighbor.
 fn Model.rounds(self) -> List<Int> {
   ends = @plan.links.keys().flat_map(link => [link.low, link.high])
@@ -98,40 +89,9 @@ pub fn Model.time_to_forget(self, delay: Int) -> Int {
 }
 
 // The edge of rule 1's condition, on a network that loses nothing.
-fn Model.longest_timely_delay(self) -> Int {
+pub fn Model.longest_timely_delay(self) -> Int {
   shortest_round = @rounds().min() else panic("the yard has a link")
   var delay = 0
   while is_timely(delay + 1, @weights.size, shortest_round, @plan.silence) { delay += 1 }
   delay
-}
-
-// Runs the yard in spans of this many seconds, and compares every scale with the model before each.
-pub fn Model.expect_agreement(self, edit yard: Yard, spans: Int, span: u16) {
-  groups = List.filled_by(@weights.size, index => @counted_by(index + 1))
-  for _ in 0..spans {
-    for index, expected in groups {
-      expect (yard.stands[index].scale is none) == @down.has(index + 1)
-      running = yard.stands[index].scale else continue
-      expect running.counted() == expected
-
-      if expected.is_empty() {
-        expect running.average() is none
-        continue
-      }
-
-      total = expected.values().sum(weight => weight.units)
-      expect running.average()?.units == (2 * total + expected.size) / (2 * expected.size)
-    }
-
-    yard.run(span)
-  }
-}
-
-// A settled yard stays right while the network swings between perfect and as late as rule 1 allows.
-pub fn Model.expect_agreement_up_to_the_edge(self, edit yard: Yard) {
-  edge = @longest_timely_delay()
-  for (delay, spans) in [(0, 20), (edge, 60), (0, 10)] {
-    yard.apply(:network(Network { delay }))
-    @expect_agreement(edit yard, spans, span: 181)
-  }
 }

@@ -1,11 +1,11 @@
 // Compares yards of two to four pages with the plain model, through generated trouble.
 import ./hive { Id, Weight }
-import ./layout { Layout, Link }
-import ./model { Model }
+import ./layout { Layout }
 import ./network { Network, Percent }
-import ./yard { Change, Plan, Yard }
+import ./trials { Counting, ExtraLinks, Pick, ShortSilence, Trial, hour, link_for, numbered_plan }
+import ./yard { Change, Plan }
 
-const hour = 3600
+const counting = Counting.up_from_end_of_first_page
 
 type YardSize = Int where 17 <= it <= 50
 type MeshSize = Int where 17 <= it <= 20
@@ -13,12 +13,6 @@ type Columns = Int where 2 <= it <= 17
 type Shape = row | ring | grid(Columns)
 type Delay = Int where 0 <= it <= 3 * hour
 type Minutes = Int where 0 <= it <= 120
-type ShortSilence = Int where 1 <= it <= 60
-
-// A number that picks a scale, a link or a fault, by counting round those that there are.
-type Pick = u8
-
-type ExtraLinks = List<(Pick, Pick)> where it.size <= 4
 
 // Random ids would seldom meet in a yard this large, so a repair picks one of the faults so far.
 type Trouble =
@@ -34,90 +28,67 @@ type Trouble =
 
 type Story = List<(Trouble, Minutes)> where it.size <= 32
 
-data Trial { model: Model, yard: Yard, repairs: List<Change> = [] }
-
-fn Trial.apply(edit self, change: Change) {
-  @model.apply(change)
-  @yard.apply(change)
-}
-
-fn Trial.suffer(edit self, trouble: Trouble) {
-  yard_size = @yard.stands.size
-  match trouble {
-    :weigh(pick, weight) => @apply(:weigh(id_for(pick, yard_size), weight))
-    :weather(loss, repeat, delay) => @apply(:network(Network { loss, repeat, delay }))
-    :restart(pick) => @apply(:restart(id_for(pick, yard_size)))
-    :replace(pick) => @apply(:replace(id_for(pick, yard_size)))
+// Returns the change to make, if any, and keeps the list of those that would undo the faults so
+// far.
+fn Trouble.change(self, plan: Plan, edit repairs: List<Change>) -> Change? {
+  yard_size = plan.weights.size
+  match self {
+    :weigh(pick, weight) => :weigh(counting.id_for(pick, yard_size), weight)
+    :weather(loss, repeat, delay) => :network(Network { loss, repeat, delay })
+    :restart(pick) => :restart(counting.id_for(pick, yard_size))
+    :replace(pick) => :replace(counting.id_for(pick, yard_size))
     :crash(pick) => {
-      id = id_for(pick, yard_size)
-      @apply(:crash(id))
-      @repairs.push(:restart(id))
+      id = counting.id_for(pick, yard_size)
+      repairs.push(:restart(id))
+      :crash(id)
     }
     :carry_away(pick) => {
-      id = id_for(pick, yard_size)
-      @apply(:carry_away(id))
-      @repairs.push(:bring_back(id))
+      id = counting.id_for(pick, yard_size)
+      repairs.push(:bring_back(id))
+      :carry_away(id)
     }
     :cut(pick) => {
-      links = @model.plan.links.keys()
-      link = links[Int(pick) % links.size]
-      @apply(:cut(link))
-      @repairs.push(:mend(link))
+      link = link_for(pick, plan)
+      repairs.push(:mend(link))
+      :cut(link)
     }
     :sign_out(pick) => {
-      id = id_for(pick, yard_size)
-      @apply(:press(id, :signed_out))
-      @repairs.push(:press(id, :signed_in))
+      id = counting.id_for(pick, yard_size)
+      repairs.push(:press(id, :signed_in))
+      :press(id, :signed_out)
     }
-    :repair(pick) => if not @repairs.is_empty() {
-      @apply(@repairs.remove(Int(pick) % @repairs.size))
+    :repair(pick) => if repairs.is_empty() {
+      none
+    } else {
+      repairs.remove(Int(pick) % repairs.size)
     }
   }
-}
-
-// Generated numbers are often small, so counting starts where the first page ends.
-fn id_for(pick: Pick, yard_size: Id) -> Id { (15 + Int(pick)) % yard_size + 1 }
-
-fn Trial.new(
-  yard_size: Id,
-  shape: Layout,
-  extra_links: [(Pick, Pick)],
-  silence: Int,
-  seed: u64,
-) -> Trial {
-  var links = shape.links(yard_size)
-  for (a, b) in extra_links {
-    if Link.between(id_for(a, yard_size), id_for(b, yard_size)) is some(link) { links.add(link) }
-  }
-
-  weights = List<Weight>.filled_by(yard_size, index => hive.Kilograms(index + 1))
-  plan = Plan { weights, links, silence, seed }
-  Trial { model: Model(plan), yard: Yard(plan) }
 }
 
 // Gives the yard the time that NOTES.md allows, and then it has to be right and stay right.
-fn Trial.expect_to_settle(edit self) {
-  @apply(:network(Network { repeat: 20, delay: 60 }))
-  @yard.run(@model.time_to_forget(delay: 60))
-  @model.expect_agreement_up_to_the_edge(edit @yard)
-  @model.expect_same_groups(@yard)
+fn expect_to_settle(edit trial: Trial) {
+  trial.apply(:network(Network { repeat: 20, delay: 60 }))
+  trial.yard.run(trial.model.time_to_forget(delay: 60))
+  trial.expect_agreement_up_to_the_edge()
+  trial.expect_same_groups()
 }
 
-fn Trial.live_through(edit self, story: [(Trouble, Minutes)]) {
+fn expect_to_recover(plan: Plan, story: Story) {
+  var trial = Trial(plan), repairs = List<Change>()
   for (trouble, minutes) in story {
-    @suffer(trouble)
-    @yard.run(minutes * 60)
+    if trouble.change(plan, edit repairs) is some(change) { trial.apply(change) }
+    trial.yard.run(minutes * 60)
   }
 
   // The last stale message lands.
-  @apply(:network(Network {}))
-  @yard.run(3 * hour)
-  @expect_to_settle()
+  trial.apply(:network(Network {}))
+  trial.yard.run(3 * hour)
+  expect_to_settle(edit trial)
 
   // All that was lost comes back, and every hive has a new weight.
-  for id in 1..=@yard.stands.size { @apply(:weigh(id, hive.Kilograms(100 + id))) }
-  while @repairs.pop() is some(repair) { @apply(repair) }
-  @expect_to_settle()
+  for id in 1..=plan.weights.size { trial.apply(:weigh(id, hive.Kilograms(100 + id))) }
+  while repairs.pop() is some(repair) { trial.apply(repair) }
+  expect_to_settle(edit trial)
 }
 
 test "a yard of several pages settles after any trouble, and again when that's repaired" (
@@ -134,19 +105,19 @@ test "a yard of several pages settles after any trouble, and again when that's r
     :grid(columns) => :grid(columns)
   }
 
-  var trial = Trial(yard_size, sparse, extra_links, silence, seed)
-  trial.live_through(story)
+  var plan = numbered_plan(yard_size, sparse, silence, seed)
+  plan.links.extend(counting.links_for(extra_links, yard_size))
+  expect_to_recover(plan, story)
 }
 
 // A mesh has long rounds, so a large one would take too long to forget a scale.
-test "so does a mesh of two pages" (
+test "a mesh of two pages settles after any trouble, and again when that's repaired" (
   yard_size: MeshSize,
   silence: ShortSilence,
   seed: u64,
   story: Story,
 ) {
-  var trial = Trial(yard_size, :mesh, [], silence, seed)
-  trial.live_through(story)
+  expect_to_recover(numbered_plan(yard_size, :mesh, silence, seed), story)
 }
 
 // Generated numbers are often small, so a mesh's size is counted down from 100.
@@ -160,10 +131,10 @@ test "a mesh of up to 100 settles within 2 hours of its start, and of any change
   upsets: Upsets,
 ) {
   yard_size: Id = 100 - fewer
-  var trial = Trial(yard_size, :mesh, [], yard.default_silence, seed)
-  trial.expect_right_after(2 * hour)
+  var trial = Trial(numbered_plan(yard_size, :mesh, yard.default_silence, seed))
+  expect_right_after(edit trial, 2 * hour)
   for at, (minutes, upset, pick) in upsets {
-    id = id_for(pick, yard_size)
+    id = counting.id_for(pick, yard_size)
     trial.yard.run(minutes * 60)
     trial.apply(:weigh(id, hive.Kilograms(200 + at)))
     match upset {
@@ -172,11 +143,11 @@ test "a mesh of up to 100 settles within 2 hours of its start, and of any change
       :replace => trial.apply(:replace(id))
     }
 
-    trial.expect_right_after(2 * hour)
+    expect_right_after(edit trial, 2 * hour)
   }
 }
 
-fn Trial.expect_right_after(edit self, span: network.Seconds) {
-  @yard.run(span)
-  @model.expect_agreement(edit @yard, spans: 1, span: 0)
+fn expect_right_after(edit trial: Trial, span: network.Seconds) {
+  trial.yard.run(span)
+  trial.expect_agreement(spans: 1, span: 0)
 }

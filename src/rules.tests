@@ -2,18 +2,16 @@
 // the scales should show comes from the plain model in model.tests.
 import ./hive { Id, Status, Weight }
 import ./layout { Layout, Link }
-import ./model { Model }
 import ./network { Network, Percent }
+import ./trials { ShortSilence, Trial, hour, numbered_plan }
 import ./truth
 import ./yard { Change, Plan, Yard }
 
-const hour = 3600
 const small_yard = 6
 
 type SmallId = Int where 1 <= it <= small_yard
 type Delay = Int where 0 <= it <= 3 * hour
 type Minutes = Int where 0 <= it <= 120
-type ShortSilence = Int where 1 <= it <= 60
 
 type Trouble =
   | weigh(SmallId, Weight)
@@ -42,12 +40,6 @@ fn change_for(trouble: Trouble) -> Change? {
   }
 }
 
-// Does the same to the model and to the yard.
-fn suffer(edit model: Model, edit yard: Yard, change: Change) {
-  model.apply(change)
-  yard.apply(change)
-}
-
 test "after any trouble, every scale settles on its group's true average and stays there" (
   shape: Layout,
   extra_links: List<(SmallId, SmallId)>,
@@ -58,25 +50,19 @@ test "after any trouble, every scale settles on its group's true average and sta
   var links = shape.links(small_yard)
   links.extend(extra_links.filter_map(((a, b)) => Link.between(a, b)))
   weights: List<Weight> = [31, 42.5, 38.001, 55, 0, 47.25]
-  var model = Model(Plan { weights, links, silence, seed }), yard = Yard(model.plan)
+  var trial = Trial(Plan { weights, links, silence, seed })
   for (trouble, minutes) in story {
-    if change_for(trouble) is some(change) { suffer(edit model, edit yard, change) }
-    yard.run(minutes * 60)
+    if change_for(trouble) is some(change) { trial.apply(change) }
+    trial.yard.run(minutes * 60)
   }
 
   // The last stale message lands within 3 hours. Its reports then have at most 60 wakes of silence
   // left, and gain 12 wakes and a minute on the air at each of 5 hops. That's under 6 hours in all.
-  yard.apply(:network(Network { repeat: 50, delay: 60 }))
-  yard.run(6 * hour)
-  model.expect_agreement(edit yard, spans: 30, span: 47)
-  model.expect_agreement_up_to_the_edge(edit yard)
-  model.expect_same_groups(yard)
-}
-
-// Hive n weighs n kilograms.
-fn numbered_yard(yard_size: Id, shape: Layout, silence: Int, seed: u64) -> Yard {
-  weights = List<Weight>.filled_by(yard_size, index => hive.Kilograms(index + 1))
-  Yard(Plan { weights, links: shape.links(yard_size), silence, seed })
+  trial.apply(:network(Network { repeat: 50, delay: 60 }))
+  trial.yard.run(6 * hour)
+  trial.expect_agreement(spans: 30, span: 47)
+  trial.expect_agreement_up_to_the_edge()
+  trial.expect_same_groups()
 }
 
 fn expect_to_stay_settled(edit yard: Yard, hours: Int) {
@@ -88,7 +74,7 @@ fn expect_to_stay_settled(edit yard: Yard, hours: Int) {
 
 test "no layout makes a working scale look silent, even with the shortest silence" {
   shape = each(Layout.row, Layout.ring, Layout.grid(7), Layout.mesh)
-  var yard = numbered_yard(50, shape, silence: 1, seed: 1)
+  var yard = Yard(numbered_plan(50, shape, silence: 1, seed: 1))
   yard.apply(:network(Network { delay: each(0, 60) }))
   expect truth.settle(edit yard, 24 * hour)
   expect_to_stay_settled(edit yard, 12)
@@ -104,7 +90,7 @@ test "however often a button is pressed, every scale keeps counting the other hi
   seed: u64,
   bursts: List<(Presses, Pause)>,
 ) {
-  var yard = numbered_yard(small_yard, shape, silence: 1, seed)
+  var yard = Yard(numbered_plan(small_yard, shape, silence: 1, seed))
   yard.apply(:network(Network { repeat: 50, delay: 108 }))
   yard.run(2 * hour)
   for (presses, pause) in bursts {
@@ -136,7 +122,7 @@ test "no scale goes back to an older report of a hive, however often its scale i
   seed: u64,
   story: List<(Handling, Watch)>,
 ) {
-  var yard = numbered_yard(small_yard, shape, silence: 60, seed)
+  var yard = Yard(numbered_plan(small_yard, shape, silence: 60, seed))
   yard.apply(:network(Network { loss: 20, repeat: 50, delay: 600 }))
   yard.run(hour)
 
@@ -163,7 +149,7 @@ test "no scale goes back to an older report of a hive, however often its scale i
 
 test "a network that stays bad causes no bias and no false departures" {
   shape = each(Layout.row, Layout.grid(6))
-  var yard = numbered_yard(24, shape, silence: 60, seed: u64(each(1..4)))
+  var yard = Yard(numbered_plan(24, shape, silence: 60, seed: u64(each(1..4))))
   yard.apply(:network(Network { loss: 30, repeat: 30, delay: 600 }))
   expect truth.settle(edit yard, 24 * hour)
   expect_to_stay_settled(edit yard, 24)
@@ -171,7 +157,7 @@ test "a network that stays bad causes no bias and no false departures" {
 
 test "a departed scale drops out even if the others keep forgetting and messages are late" {
   is_replaced = each(false, true)
-  var yard = numbered_yard(5, :mesh, silence: 60, seed: u64(each(1..9)))
+  var yard = Yard(numbered_plan(5, :mesh, silence: 60, seed: u64(each(1..9))))
   yard.apply(:network(Network { repeat: 100, delay: hour }))
   yard.run(3 * hour)
   yard.apply(:carry_away(5))
@@ -190,7 +176,7 @@ test "a departed scale drops out even if the others keep forgetting and messages
 // Crashes scale 1 in a ring of 50, on a perfect network. Its neighbor, scale 2, then gets most of
 // its news the long way round. Returns what that scale counts at each minute of the next day.
 fn beside_a_crash(silence: Int, seed: u64) -> List<Map<Id, Weight>> {
-  var yard = numbered_yard(50, :ring, silence, seed), seen = List<Map<Id, Weight>>()
+  var yard = Yard(numbered_plan(50, :ring, silence, seed)), seen = List<Map<Id, Weight>>()
   yard.run(72 * hour)
   yard.apply(:crash(1))
   for _ in 0..24 * 60 {

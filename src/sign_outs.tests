@@ -2,27 +2,21 @@
 // of one still shows the right average in the end.
 import ./hive { Id, Weight }
 import ./layout { Link }
-import ./model { Model }
 import ./network { Network, Percent }
 import ./scale { Standing }
-import ./yard { Change, Plan, Yard }
+import ./trials { Counting, ExtraLinks, Pick, Trial, link_for }
+import ./yard { Plan, Yard }
 
-const hour = 3600
+// The relays have the lowest ids, and the quiet scales the highest.
+const counting = Counting.down_from_last
 
 type YardSize = Int where 2 <= it <= 60
 type Minutes = Int where 0 <= it <= 600
 type Silence = Int where 1 <= it <= 180
 
-// A number that picks a scale or a link, by counting round those that there are.
-type Pick = u8
-
-type ExtraLinks = List<(Pick, Pick)> where it.size <= 4
-
 // The first few scales are a row of relays, and share out the rest. So it may be a star, a plain
 // row, or anything between, where a quiet scale's news has to wait in a busy one.
 data Shape { yard_size: YardSize, relays: Pick, extra_links: ExtraLinks }
-
-fn Shape.id_for(self, pick: Pick) -> Id { @yard_size - Int(pick) % @yard_size }
 
 fn Shape.plan(self, silence: Silence, seed: u64) -> Plan {
   relays = Int(@relays) % @yard_size + 1
@@ -31,7 +25,7 @@ fn Shape.plan(self, silence: Silence, seed: u64) -> Plan {
     links.add(Link { low: if id <= relays { id - 1 } else { id % relays + 1 }, high: id })
   }
 
-  links.extend(@extra_links.filter_map(((a, b)) => Link.between(@id_for(a), @id_for(b))))
+  links.extend(counting.links_for(@extra_links, @yard_size))
   Plan { weights: List<Weight>.filled(@yard_size, 40), links, silence, seed }
 }
 
@@ -39,8 +33,9 @@ fn Yard.standing(self, id: Id, by: Id) -> Standing? { @stand(by).scale?.roll().g
 
 // Runs the yard until each of these scales has the hive as signed out. No news takes as long as
 // rule 4's limit.
-fn expect_to_learn(model: Model, edit yard: Yard, scales: [Id], id: Id) {
-  deadline = yard.now + model.time_to_forget(delay: 0)
+fn expect_to_learn(edit trial: Trial, scales: [Id], id: Id) {
+  deadline = trial.yard.now + trial.model.time_to_forget(delay: 0)
+  edit yard = trial.yard
   for other in scales {
     while yard.standing(id, by: other) != :signed_out and yard.now < deadline { yard.run(600) }
     expect yard.standing(id, by: other) == :signed_out
@@ -61,27 +56,27 @@ test "a sign-out that one scale has heard reaches every scale that stays connect
   afterward: Afterward,
   spell: Spell,
 ) {
-  var model = Model(shape.plan(silence, seed)), yard = Yard(model.plan)
-  id = shape.id_for(pick)
-  yard.run(before * 60)
-  yard.apply(:press(id, :signed_out))
-  if afterward != :stays {
-    change: Change = if afterward == :lifted { :carry_away(id) } else { :crash(id) }
-    model.apply(change)
-    yard.apply(change)
+  plan = shape.plan(silence, seed)
+  id = counting.id_for(pick, shape.yard_size)
+  var trial = Trial(plan)
+  trial.yard.run(before * 60)
+  trial.apply(:press(id, :signed_out))
+  match afterward {
+    :stays => {}
+    :lifted => trial.apply(:carry_away(id))
+    :crashes => trial.apply(:crash(id))
   }
 
-  yard.run(0)
+  trial.yard.run(0)
 
-  links = model.plan.links.keys()
-  cut = spell.cut.map(at => links[Int(at) % links.size])
-  if cut is some(link) { yard.apply(:cut(link)) }
-  yard.apply(:network(Network { loss: spell.loss, repeat: spell.repeat, delay: spell.delay * 60 }))
-  yard.run(spell.lasts * 60)
-  if cut is some(link) { yard.apply(:mend(link)) }
-  yard.apply(:network(Network {}))
+  cut = spell.cut.map(at => link_for(at, plan))
+  if cut is some(link) { trial.apply(:cut(link)) }
+  trial.apply(:network(Network { loss: spell.loss, repeat: spell.repeat, delay: spell.delay * 60 }))
+  trial.yard.run(spell.lasts * 60)
+  if cut is some(link) { trial.apply(:mend(link)) }
+  trial.apply(:network(Network {}))
 
-  for heard in copy yard.stand(id).setup.neighbors {
-    expect_to_learn(model, edit yard, model.connected_to(heard), id)
+  for heard in copy trial.yard.stand(id).setup.neighbors {
+    expect_to_learn(edit trial, trial.model.connected_to(heard), id)
   }
 }

@@ -1,4 +1,4 @@
-const hour = 3600
+import ./trials { hour }
 
 // Returns a row of three scales that have settled.
 fn settled_row() -> Yard {
