@@ -1,18 +1,9 @@
 import ./layout { Layout }
 import ./trials { Trial }
-import ./yard { Change, Plan }
+import ./troubles { HiveTrouble, medium_yard }
+import ./yard { Plan }
 
-const yard_size = 20
-
-type SomeId = Int where 1 <= it <= yard_size
 type Minutes = Int where 0 <= it <= 15
-
-type Trouble =
-  | weigh(SomeId)
-  | crash(SomeId)
-  | restart(SomeId)
-  | carry_away(SomeId)
-  | press(SomeId, hive.Status)
 
 // Reads back the ids that follow these words in a roll or a row of the table. Each run has to be as
 // long as it can be, and in order.
@@ -30,20 +21,12 @@ fn ids_after(words: Str, row: Str) -> List<Int> {
 }
 
 // The wait comes before each trouble, so that the scales haven't caught up with the last one.
-fn just_after(story: [(Trouble, Minutes)], seed: u64, silence: Int) -> Trial {
-  weights = List<hive.Weight>.filled(yard_size, 40)
-  var trial = Trial(Plan { weights, links: Layout.grid(4).links(yard_size), silence, seed })
+fn just_after(story: [(HiveTrouble, Minutes)], seed: u64, silence: Int) -> Trial {
+  weights = List<hive.Weight>.filled(medium_yard, 40)
+  var trial = Trial(Plan { weights, links: Layout.grid(4).links(medium_yard), silence, seed })
   for (trouble, minutes) in story {
-    change: Change = match trouble {
-      :weigh(id) => :weigh(id, 50)
-      :crash(id) => :crash(id)
-      :restart(id) => :restart(id)
-      :carry_away(id) => :carry_away(id)
-      :press(id, status) => :press(id, status)
-    }
-
     trial.yard.run(minutes * 60)
-    trial.apply(change)
+    trial.apply(trouble.change())
   }
 
   trial
@@ -51,12 +34,12 @@ fn just_after(story: [(Trouble, Minutes)], seed: u64, silence: Int) -> Trial {
 
 test "the table names exactly the hives that each scale has wrong" (
   seed: u64,
-  story: List<(Trouble, Minutes)>,
+  story: List<(HiveTrouble, Minutes)>,
 ) {
   Trial { model, yard } = just_after(story, seed, silence: 60)
   var rows = List<Text>()
   survey(yard, line => rows.push(line))
-  ids = List<Id>.filled_by(yard_size, index => index + 1)
+  ids = List<Id>.filled_by(medium_yard, index => index + 1)
   for id in ids {
     running = yard.stand(id).scale else continue
     counted = running.counted()
@@ -72,10 +55,10 @@ test "the table names exactly the hives that each scale has wrong" (
 
 test "a roll has each hive in one part, and leaves out the empty parts" (
   seed: u64,
-  story: List<(Trouble, Minutes)>,
+  story: List<(HiveTrouble, Minutes)>,
 ) {
   Trial { yard, .. } = just_after(story, seed, silence: 1)
-  ids = List<Id>.filled_by(yard_size, index => index + 1)
+  ids = List<Id>.filled_by(medium_yard, index => index + 1)
   for id in ids {
     running = yard.stand(id).scale else continue
     line = roll(yard, id)

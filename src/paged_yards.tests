@@ -1,8 +1,9 @@
 // Compares yards of two to four pages with the plain model, through generated trouble.
-import ./hive { Id, Weight }
+import ./hive { Id }
 import ./layout { Layout }
-import ./network { Network, Percent }
-import ./trials { Counting, ExtraLinks, Pick, ShortSilence, Trial, hour, link_for, numbered_plan }
+import ./network { Network }
+import ./trials { Counting, ExtraLinks, Pick, ShortSilence, Trial, hour, numbered_plan }
+import ./troubles { Minutes, RepairableTrouble }
 import ./yard { Change, Plan }
 
 const counting = Counting.up_from_end_of_first_page
@@ -11,59 +12,8 @@ type YardSize = Int where 17 <= it <= 50
 type MeshSize = Int where 17 <= it <= 20
 type Columns = Int where 2 <= it <= 17
 type Shape = row | ring | grid(Columns)
-type Delay = Int where 0 <= it <= 3 * hour
-type Minutes = Int where 0 <= it <= 120
 
-// Random ids would seldom meet in a yard this large, so a repair picks one of the faults so far.
-type Trouble =
-  | weigh(Pick, Weight)
-  | weather(loss: Percent, repeat: Percent, Delay)
-  | crash(Pick)
-  | restart(Pick)
-  | replace(Pick)
-  | carry_away(Pick)
-  | cut(Pick)
-  | sign_out(Pick)
-  | repair(Pick)
-
-type Story = List<(Trouble, Minutes)> where it.size <= 32
-
-// Returns the change to make, if any, and keeps the list of those that would undo the faults so
-// far.
-fn Trouble.change(self, plan: Plan, edit repairs: List<Change>) -> Change? {
-  yard_size = plan.weights.size
-  match self {
-    :weigh(pick, weight) => :weigh(counting.id_for(pick, yard_size), weight)
-    :weather(loss, repeat, delay) => :network(Network { loss, repeat, delay })
-    :restart(pick) => :restart(counting.id_for(pick, yard_size))
-    :replace(pick) => :replace(counting.id_for(pick, yard_size))
-    :crash(pick) => {
-      id = counting.id_for(pick, yard_size)
-      repairs.push(:restart(id))
-      :crash(id)
-    }
-    :carry_away(pick) => {
-      id = counting.id_for(pick, yard_size)
-      repairs.push(:bring_back(id))
-      :carry_away(id)
-    }
-    :cut(pick) => {
-      link = link_for(pick, plan)
-      repairs.push(:mend(link))
-      :cut(link)
-    }
-    :sign_out(pick) => {
-      id = counting.id_for(pick, yard_size)
-      repairs.push(:press(id, :signed_in))
-      :press(id, :signed_out)
-    }
-    :repair(pick) => if repairs.is_empty() {
-      none
-    } else {
-      repairs.remove(Int(pick) % repairs.size)
-    }
-  }
-}
+type Story = List<(RepairableTrouble, Minutes)> where it.size <= 32
 
 // Gives the yard the time that NOTES.md allows, and then it has to be right and stay right.
 fn expect_to_settle(edit trial: Trial) {
@@ -76,7 +26,7 @@ fn expect_to_settle(edit trial: Trial) {
 fn expect_to_recover(plan: Plan, story: Story) {
   var trial = Trial(plan), repairs = List<Change>()
   for (trouble, minutes) in story {
-    if trouble.change(plan, edit repairs) is some(change) { trial.apply(change) }
+    if trouble.change(plan, counting, edit repairs) is some(change) { trial.apply(change) }
     trial.yard.run(minutes * 60)
   }
 

@@ -1,4 +1,5 @@
 // Reads the trace of a generated script, and follows each copy of a message to its end.
+import ./troubles { ScriptTrouble, Span }
 
 shared type Printer { lines: List<Text> = [] }
 
@@ -41,29 +42,9 @@ fn Traced.times_due(self) -> List<Int> {
   delays.split_text(" and ").map(delay => @at + number(delay.trim_suffix("s")))
 }
 
-type SomeId = Int where 1 <= it <= 3
-type Span = Int where 0 <= it <= 300
-type Order = crash | restart | replace | remove | bring_back | signout | signin
-
-type Trouble =
-  | scale(Order, SomeId)
-  | weather(loss: network.Percent, repeat: network.Percent, delay: Span)
-  | cut
-  | mend
-
-fn Trouble.line(self) -> Text {
-  match self {
-    :scale(:bring_back, id) => "return {id}"
-    :scale(order, id) => "{order.name} {id}"
-    :weather(loss, repeat, delay) => "network loss {loss}% repeat {repeat}% delay {delay}s"
-    :cut => "cut 1 2"
-    :mend => "mend 1 2"
-  }
-}
-
 // Works out from the script alone why a scale can't hear at this second, if it can't. A message
 // that arrives just as a wait ends comes before the next step.
-fn deafness(story: [(Trouble, Span)], id: Int, at: Int) -> Text? {
+fn deafness(story: [(ScriptTrouble, Span)], id: Int, at: Int) -> Text? {
   var now = 0, is_down = false, is_away = false
   for (trouble, span) in story {
     if now >= at { break }
@@ -82,7 +63,7 @@ fn deafness(story: [(Trouble, Span)], id: Int, at: Int) -> Text? {
   if is_down { "down" } else if is_away { "away" } else { none }
 }
 
-fn script_of(seed: u64, story: [(Trouble, Span)]) -> Text {
+fn script_of(seed: u64, story: [(ScriptTrouble, Span)]) -> Text {
   var source = "hives 30 40 80\nlayout mesh\nseed {seed}\nnetwork repeat 50% delay 2m\n"
   for (trouble, span) in story { source.add("{trouble.line()}\nwait {span}s\nshow\n") }
   source
@@ -90,7 +71,7 @@ fn script_of(seed: u64, story: [(Trouble, Span)]) -> Text {
 
 test "each copy that arrives is heard or logged as lost once, and tracing changes nothing" (
   seed: u64,
-  story: List<(Trouble, Span)>,
+  story: List<(ScriptTrouble, Span)>,
 ) {
   source = script_of(seed, story)
   end = story.sum(((_, span)) => Int(span))
@@ -121,7 +102,7 @@ test "each copy that arrives is heard or logged as lost once, and tracing change
 // A restart keeps the sign-out, so this leaves out those of the scales that are replaced.
 test "to the rest of the yard, a spare is just like a signed-in scale that has restarted" (
   seed: u64,
-  story: List<(Trouble, Span)>,
+  story: List<(ScriptTrouble, Span)>,
 ) {
   troubles = story.map(((trouble, _)) => trouble)
   kept = story.filter(((trouble, _)) => {

@@ -2,57 +2,25 @@
 // the scales should show comes from the plain model in model.tests.
 import ./hive { Id, Status, Weight }
 import ./layout { Layout, Link }
-import ./network { Network, Percent }
+import ./network { Network }
 import ./trials { ShortSilence, Trial, hour, numbered_plan }
+import ./troubles { AnyTrouble, Minutes, SmallId, small_yard }
 import ./truth
-import ./yard { Change, Plan, Yard }
-
-const small_yard = 6
-
-type SmallId = Int where 1 <= it <= small_yard
-type Delay = Int where 0 <= it <= 3 * hour
-type Minutes = Int where 0 <= it <= 120
-
-type Trouble =
-  | weigh(SmallId, Weight)
-  | weather(loss: Percent, repeat: Percent, Delay)
-  | crash(SmallId)
-  | restart(SmallId)
-  | replace(SmallId)
-  | carry_away(SmallId)
-  | bring_back(SmallId)
-  | cut(SmallId, SmallId)
-  | mend(SmallId, SmallId)
-  | press(SmallId, Status)
-
-fn change_for(trouble: Trouble) -> Change? {
-  match trouble {
-    :weigh(id, weight) => :weigh(id, weight)
-    :weather(loss, repeat, delay) => :network(Network { loss, repeat, delay })
-    :crash(id) => :crash(id)
-    :restart(id) => :restart(id)
-    :replace(id) => :replace(id)
-    :carry_away(id) => :carry_away(id)
-    :bring_back(id) => :bring_back(id)
-    :cut(a, b) => :cut(try Link.between(a, b))
-    :mend(a, b) => :mend(try Link.between(a, b))
-    :press(id, status) => :press(id, status)
-  }
-}
+import ./yard { Plan, Yard }
 
 test "after any trouble, every scale settles on its group's true average and stays there" (
   shape: Layout,
   extra_links: List<(SmallId, SmallId)>,
   silence: ShortSilence,
   seed: u64,
-  story: List<(Trouble, Minutes)>,
+  story: List<(AnyTrouble, Minutes)>,
 ) {
   var links = shape.links(small_yard)
   links.extend(extra_links.filter_map(((a, b)) => Link.between(a, b)))
   weights: List<Weight> = [31, 42.5, 38.001, 55, 0, 47.25]
   var trial = Trial(Plan { weights, links, silence, seed })
   for (trouble, minutes) in story {
-    if change_for(trouble) is some(change) { trial.apply(change) }
+    if trouble.change() is some(change) { trial.apply(change) }
     trial.yard.run(minutes * 60)
   }
 
