@@ -1,13 +1,31 @@
 // These tests run the real main on a simulated machine.
 import server/scenarios { CommandResult, run_command }
 
+with scenarios
+
 const season: [u8] = embed "../examples/season.yard"
 
+// The machine starts with the example script, in a file called season.
 fn with_tool(scene: fn()) {
   scenarios.run(main, autostart: false, files: [("season", season)], scene)
 }
 
-test "a yard settles, splits and is read" with scenarios {
+// Plays a script from standard input, which has to print exactly this log and no error.
+fn expect_log(input: Str, stdout: Str, command: Str = "run", exit_code: u8 = 0) {
+  with_tool(() => {
+    expect run_command(command, input: input) == CommandResult { exit_code, stdout }
+  })
+}
+
+// The script has to be refused with this message, before any of it runs.
+fn expect_refusal(input: Str, message: Str) {
+  with_tool(() => {
+    expect run_command("run", input: input)
+      == CommandResult { exit_code: 2, stderr: "apiary: {message}\n" }
+  })
+}
+
+test "a yard settles, splits and is read" {
   input = """
     hives 30 40 80 50
     wait 1h
@@ -26,12 +44,10 @@ test "a yard settles, splits and is read" with scenarios {
       3:00:00  scale 3 shows 65.000 kg, over 2 hives
 
     """
-  with_tool(() => {
-    expect run_command("run", input: input) == CommandResult { stdout }
-  })
+  expect_log(input, stdout)
 }
 
-test "a failed check says what's wrong, and the script goes on" with scenarios {
+test "a failed check says what's wrong, and the script goes on" {
   input = """
     hives 30 40 80 50
     crash 1
@@ -58,12 +74,10 @@ test "a failed check says what's wrong, and the script goes on" with scenarios {
       1:05:00  scale 1 shows 30.000 kg, over 1 hive
 
     """
-  with_tool(() => {
-    expect run_command("run", input: input) == CommandResult { exit_code: 1, stdout }
-  })
+  expect_log(input, stdout, exit_code: 1)
 }
 
-test "one failure decides the exit code, and a check doesn't wait" with scenarios {
+test "one failed check or settle decides the exit code, and a check doesn't wait" {
   input = """
     hives 30 40
     {each("check", "settle 0s")}
@@ -78,12 +92,10 @@ test "one failure decides the exit code, and a check doesn't wait" with scenario
       1:00:00  settled: 35.000 kg on scales 1-2
 
     """
-  with_tool(() => {
-    expect run_command("run", input: input) == CommandResult { exit_code: 1, stdout }
-  })
+  expect_log(input, stdout, exit_code: 1)
 }
 
-test "a yard whose scales are all down has nothing to get wrong" with scenarios {
+test "a yard whose scales are all down has nothing to get wrong" {
   stdout = """
       0:00:00  crash 1
       0:00:00  settled: every scale is down
@@ -92,12 +104,10 @@ test "a yard whose scales are all down has nothing to get wrong" with scenarios 
                    1   30.000      -      -  down
 
     """
-  with_tool(() => {
-    expect run_command("run", input: "hives 30\ncrash 1\ncheck\nshow") == CommandResult { stdout }
-  })
+  expect_log("hives 30\ncrash 1\ncheck\nshow", stdout)
 }
 
-test "a script and a seed decide the whole run" with scenarios {
+test "a script and a seed decide the whole run" {
   with_tool(() => {
     first = run_command("run season")
     expect first.exit_code == 0
@@ -109,7 +119,7 @@ test "a script and a seed decide the whole run" with scenarios {
 
 // These times were recorded, and not worked out. A change that moves them has also changed the run
 // of every script that someone has saved, so make it only on purpose.
-test "a saved script runs as it did in earlier versions" with scenarios {
+test "the example script settles at the times that were recorded" {
   with_tool(() => {
     lines = run_command("run season").stdout.lines().map(line => Text(line.trim()))
     times = lines.filter(line => line.contains("settled")).map(line => Text(line.cut(' ').0))
@@ -117,12 +127,10 @@ test "a saved script runs as it did in earlier versions" with scenarios {
   })
 }
 
-test "a script that can't be read is refused before any of it runs" with scenarios {
+test "a missing file, a file that isn't UTF-8 and a bad seed are refused" {
   with_tool(() => {
     expect run_command("run x")
       == CommandResult { exit_code: 2, stderr: "apiary: \"x\": no such file or folder\n" }
-    expect run_command("run", input: "hives 1\nshow\ncrash 2")
-      == CommandResult { exit_code: 2, stderr: "apiary: line 3: no scale has that number\n" }
     scenarios.write_file("binary", [0xff])
     expect run_command("run binary")
       == CommandResult { exit_code: 2, stderr: "apiary: the script isn't UTF-8\n" }
@@ -130,7 +138,7 @@ test "a script that can't be read is refused before any of it runs" with scenari
   })
 }
 
-test "a trace shows each message's fate, and changes nothing else" with scenarios {
+test "a trace shows each message's fate, and changes nothing else" {
   with_tool(() => {
     traced = run_command("run season --trace").stdout.lines().map(line => Text(line))
     expect traced.filter(line => not line.contains(" from "))
@@ -141,7 +149,7 @@ test "a trace shows each message's fate, and changes nothing else" with scenario
   })
 }
 
-test "an invented storm is the same each time, and the yard settles after it" with scenarios {
+test "an invented storm is the same each time, and the yard settles after it" {
   command = "storm --scales {each(1, 2, 17, 40)} --seed {each(1, 2)}"
   with_tool(() => {
     invented = run_command(command)
@@ -150,7 +158,7 @@ test "an invented storm is the same each time, and the yard settles after it" wi
   })
 }
 
-test "a lone CR ends a comment, so the check after it runs" with scenarios {
+test "a lone CR ends a comment, so the check after it runs" {
   stdout = """
       0:00:00  NOT SETTLED:
                scale  hive kg   shows   truth  state
@@ -158,13 +166,10 @@ test "a lone CR ends a comment, so the check after it runs" with scenarios {
                    2   50.000  50.000  45.000  misses 1
 
     """
-  with_tool(() => {
-    expect run_command("run", input: "hives 40 50 # two hives\rcheck\r")
-      == CommandResult { exit_code: 1, stdout }
-  })
+  expect_log("hives 40 50 # two hives\rcheck\r", stdout, exit_code: 1)
 }
 
-test "a mistake's line number counts each kind of line ending once" with scenarios {
+test "a mistake's line number counts each kind of line ending once" {
   with_tool(() => {
     scenarios.write_file("mixed.yard", "hives 40 50\r\nwait 5m # calm\rcheck\n\r\r\nread 3\n")
     expect run_command("run mixed.yard")
@@ -188,11 +193,11 @@ table Line     | source: Str {
   mistake      | "read 3"
 }
 
-test "every line counts once, whichever way each is ended" (
+test "every line of a script counts once, whichever way each is ended" (
   first_ending: Ending,
   lines: List<(Line, Ending)>,
   unended: Line,
-) with scenarios {
+) {
   var saved = "hives 40 50 # two hives{first_ending.chars}"
   for (line, ending) in lines {
     // An LF straight after a CR would make one ending of the two, and not an empty line.
@@ -217,13 +222,7 @@ test "every line counts once, whichever way each is ended" (
   })
 }
 
-fn expect_trace(input: Str, stdout: Str) {
-  with_tool(() => {
-    expect run_command("run --trace", input: input) == CommandResult { stdout }
-  })
-}
-
-test "a trace says that a call to a dead scale is lost" with scenarios {
+test "a trace says that a call to a dead scale is lost" {
   input = """
     hives 40 50
     crash 2
@@ -237,11 +236,10 @@ test "a trace says that a call to a dead scale is lost" with scenarios {
       0:01:41    call from 1 to 2, reports on 1: lost, scale 2 is down
 
     """
-  expect_trace(input, stdout)
+  expect_log(input, stdout, command: "run --trace")
 }
 
-test "a trace has a line for each copy of a call or a reply that finds its scale away"
-    with scenarios {
+test "a trace has a line for each copy of a call or a reply that finds its scale away" {
   input = """
     hives 40 50
     network repeat 100% delay 5m
@@ -276,10 +274,10 @@ test "a trace has a line for each copy of a call or a reply that finds its scale
       0:06:00  scale 2 shows 50.000 kg, over 1 hive
 
     """
-  expect_trace(input, stdout)
+  expect_log(input, stdout, command: "run --trace")
 }
 
-test "a scale that's both down and away is traced as down" with scenarios {
+test "a scale that's both down and away is traced as down" {
   input = """
     hives 40 50
     network delay 5m
@@ -300,10 +298,10 @@ test "a scale that's both down and away is traced as down" with scenarios {
       0:05:04    call from 1 to 2, reports on 1: lost, scale 2 is down
 
     """
-  expect_trace(input, stdout)
+  expect_log(input, stdout, command: "run --trace")
 }
 
-test "a call that's sent to a dead scale is heard if the scale restarts in time" with scenarios {
+test "a call that's sent to a dead scale is heard if the scale restarts in time" {
   input = """
     hives 40 50
     network delay 5m
@@ -331,18 +329,15 @@ test "a call that's sent to a dead scale is heard if the scale restarts in time"
       0:06:00  scale 2 shows 45.000 kg, over 2 hives
 
     """
-  expect_trace(input, stdout)
+  expect_log(input, stdout, command: "run --trace")
 }
 
-test "a mesh that's too large is refused at its layout line" with scenarios {
+test "a mesh that's too large is refused at its layout line" {
   input = "hives{" 9".repeat(2000)}\nlayout mesh\nhives 40\nread 1\n"
-  stderr = "apiary: line 2: a mesh can have at most 2,000 scales\n"
-  with_tool(() => {
-    expect run_command("run", input: input) == CommandResult { exit_code: 2, stderr }
-  })
+  expect_refusal(input, "line 2: a mesh can have at most 2,000 scales")
 }
 
-test "a signed-out scale relays, and shows the average of the others" with scenarios {
+test "a signed-out scale relays, and shows the average of the others" {
   input = """
     hives 40 10 50
     wait 1h
@@ -368,12 +363,10 @@ test "a signed-out scale relays, and shows the average of the others" with scena
                    3   60.000  50.000  50.000  right
 
     """
-  with_tool(() => {
-    expect run_command("run", input: input) == CommandResult { stdout }
-  })
+  expect_log(input, stdout)
 }
 
-test "a press on a down scale only says so, even if it's already in force" with scenarios {
+test "a press on a down scale only says so, even if it's already in force" {
   input = """
     hives 40 50
     crash 2
@@ -401,12 +394,10 @@ test "a press on a down scale only says so, even if it's already in force" with 
                    2   50.000       -       -  down
 
     """
-  with_tool(() => {
-    expect run_command("run", input: input) == CommandResult { stdout }
-  })
+  expect_log(input, stdout)
 }
 
-test "a trace lists a message's reports, and then the signed-out ones" with scenarios {
+test "a trace lists a message's reports, and then the signed-out ones" {
   input = """
     hives 10 20 30 40
     link 1 2
@@ -437,10 +428,10 @@ test "a trace lists a message's reports, and then the signed-out ones" with scen
                    4   40.000  20.000  10.000  signed out, misses 1; still counts 2
 
     """
-  expect_trace(input, stdout)
+  expect_log(input, stdout, command: "run --trace")
 }
 
-test "a roll has its four parts in order, and a restart forgets the silent hives" with scenarios {
+test "a roll has its four parts in order, and a restart forgets the silent hives" {
   input = """
     hives 41 42 43 44 45
     layout mesh
@@ -469,21 +460,21 @@ test "a roll has its four parts in order, and a restart forgets the silent hives
      26:00:00  scale 4 shows 42.500 kg, over 2 hives
 
     """
-  with_tool(() => {
-    expect run_command("run", input: input) == CommandResult { stdout }
-  })
+  expect_log(input, stdout)
 }
 
-test "a bad number in a new step is refused before any of the script runs" with scenarios {
-  input = "hives 40 50\nsignout 2\nroll 1\n{each("signin", "signout", "roll")} 3\n"
-  stderr = "apiary: line 4: no scale has that number\n"
-  with_tool(() => {
-    expect run_command("run", input: input) == CommandResult { exit_code: 2, stderr }
-  })
+test "a bad scale number is refused before any of the script runs" {
+  (input, line_number) = each(
+    ("hives 1\nshow\ncrash 2", 3),
+    ("hives 40 50 60\nread 1\nreplace 4\n", 3),
+    ("hives 40 50\nsignout 2\nroll 1\nsignin 3\n", 4),
+    ("hives 40 50\nsignout 2\nroll 1\nsignout 3\n", 4),
+    ("hives 40 50\nsignout 2\nroll 1\nroll 3\n", 4),
+  )
+  expect_refusal(input, "line {line_number}: no scale has that number")
 }
 
-test "eight hives that are signed out and lifted are gone from the average in a second"
-    with scenarios {
+test "eight hives that are signed out and lifted are gone from the average in a second" {
   input = """
     hives 70 70 70 70 70 70 70 70
     hives 36 37 38 39 40 41 35 36 37 38 39 40 41 35 36 37
@@ -533,13 +524,10 @@ test "eight hives that are signed out and lifted are gone from the average in a 
       6:00:01  scale 40: counted 9-40; signed out 1-8
 
     """
-  with_tool(() => {
-    expect run_command("run", input: input) == CommandResult { stdout }
-  })
+  expect_log(input, stdout)
 }
 
-test "a hive stays signed out through a crash and a journey, and is weighed when signed in"
-    with scenarios {
+test "a hive stays signed out through a crash and a journey, and is weighed when signed in" {
   input = """
     hives 40 10 50
     layout mesh
@@ -575,13 +563,10 @@ test "a hive stays signed out through a crash and a journey, and is weighed when
      26:00:01  settled: 41.167 kg on scales 1-3
 
     """
-  with_tool(() => {
-    expect run_command("run", input: input) == CommandResult { stdout }
-  })
+  expect_log(input, stdout)
 }
 
-test "the last of several presses in one second wins, though calls are late and repeated"
-    with scenarios {
+test "the last of several presses in one second wins, though calls are late and repeated" {
   input = """
     hives 40 10 50 20
     layout mesh
@@ -613,12 +598,10 @@ test "the last of several presses in one second wins, though calls are late and 
       1:05:00  scale 1 shows 36.667 kg, over 3 hives
 
     """
-  with_tool(() => {
-    expect run_command("run", input: input) == CommandResult { stdout }
-  })
+  expect_log(input, stdout)
 }
 
-test "an unheard sign-out is left to the silence, and a group may have no average" with scenarios {
+test "an unheard sign-out is left to the silence, and a group may have no average" {
   input = """
     hives 40 50
     wait 1h
@@ -652,12 +635,10 @@ test "an unheard sign-out is left to the silence, and a group may have no averag
      26:05:00  scale 1: signed out 1-2
 
     """
-  with_tool(() => {
-    expect run_command("run", input: input) == CommandResult { exit_code: 1, stdout }
-  })
+  expect_log(input, stdout, exit_code: 1)
 }
 
-test "a press is logged, and then its calls are traced, lowest neighbor first" with scenarios {
+test "a press is logged, and then its calls are traced, lowest neighbor first" {
   input = """
     hives 40 10 50 20
     link 2 4
@@ -687,10 +668,10 @@ test "a press is logged, and then its calls are traced, lowest neighbor first" w
       0:00:01  scale 2: counted 1; signed out 2; not heard 3-4
 
     """
-  expect_trace(input, stdout)
+  expect_log(input, stdout, command: "run --trace")
 }
 
-test "a spare knows only its own hive, at the weight that it has now" with scenarios {
+test "a spare knows only its own hive, at the weight that it has now" {
   input = """
     hives 40 50 60
     wait 30m
@@ -710,12 +691,10 @@ test "a spare knows only its own hive, at the weight that it has now" with scena
       0:30:00  scale 1 shows 50.000 kg, over 3 hives
 
     """
-  with_tool(() => {
-    expect run_command("run", input: input) == CommandResult { stdout }
-  })
+  expect_log(input, stdout)
 }
 
-test "a spare takes the place of a scale that's down" with scenarios {
+test "a spare takes the place of a scale that's down" {
   input = """
     hives 40 50 63
     crash 3
@@ -738,12 +717,10 @@ test "a spare takes the place of a scale that's down" with scenarios {
       1:00:00  settled: 51.000 kg on scales 1-3
 
     """
-  with_tool(() => {
-    expect run_command("run", input: input) == CommandResult { stdout }
-  })
+  expect_log(input, stdout)
 }
 
-test "a spare's hive is signed in, and stays away" with scenarios {
+test "a spare's hive is signed in, and stays away" {
   input = """
     hives 40 50 63
     remove 2
@@ -773,12 +750,10 @@ test "a spare's hive is signed in, and stays away" with scenarios {
       0:30:00  settled: 51.000 kg on scales 1-3
 
     """
-  with_tool(() => {
-    expect run_command("run", input: input) == CommandResult { stdout }
-  })
+  expect_log(input, stdout)
 }
 
-test "a spare can be replaced in its turn, and a cut link stays cut" with scenarios {
+test "a spare can be replaced in its turn, and a cut link stays cut" {
   input = """
     hives 40 50 63
     cut 1 2
@@ -794,12 +769,10 @@ test "a spare can be replaced in its turn, and a cut link stays cut" with scenar
       0:30:00  settled: 40.000 kg on scale 1; 56.500 kg on scales 2-3
 
     """
-  with_tool(() => {
-    expect run_command("run", input: input) == CommandResult { stdout }
-  })
+  expect_log(input, stdout)
 }
 
-test "a call that's on its way reaches the spare, which calls nobody itself" with scenarios {
+test "a call that's on its way reaches the spare, which calls nobody itself" {
   input = """
     hives 40 50
     signout 1
@@ -817,10 +790,10 @@ test "a call that's on its way reaches the spare, which calls nobody itself" wit
       0:00:00  scale 2: counted 2; signed out 1
 
     """
-  expect_trace(input, stdout)
+  expect_log(input, stdout, command: "run --trace")
 }
 
-test "a spare keeps its own flash, and has none of the old scale's" with scenarios {
+test "a spare keeps its own flash, and has none of the old scale's" {
   input = """
     hives 40
     signout 1
@@ -843,21 +816,10 @@ test "a spare keeps its own flash, and has none of the old scale's" with scenari
       0:00:00  scale 1: signed out 1
 
     """
-  with_tool(() => {
-    expect run_command("run", input: input) == CommandResult { stdout }
-  })
+  expect_log(input, stdout)
 }
 
-test "a bad number in a replace is refused before any of the script runs" with scenarios {
-  stderr = "apiary: line 3: no scale has that number\n"
-  with_tool(() => {
-    expect run_command("run", input: "hives 40 50 60\nread 1\nreplace 4\n")
-      == CommandResult { exit_code: 2, stderr }
-  })
-}
-
-test "the whole yard counts a spare whose old scale had restarted, signed out and died"
-    with scenarios {
+test "the whole yard counts a spare whose old scale had restarted, signed out and died" {
   input = """
     hives 40 50 60 70
     restart 1
@@ -881,12 +843,10 @@ test "the whole yard counts a spare whose old scale had restarted, signed out an
      48:10:00  settled: 50.000 kg on scales 1-4
 
     """
-  with_tool(() => {
-    expect run_command("run", input: input) == CommandResult { stdout }
-  })
+  expect_log(input, stdout)
 }
 
-test "a sign-out crosses from one large group to another" with scenarios {
+test "a sign-out crosses from one large group to another" {
   var input = "hives 40 40 90{" 40".repeat(57)}\n"
   for id in 2..=60 { input.add("link {if id <= 31 { 1 } else { 2 }} {id}\n") }
   input += """
@@ -913,12 +873,10 @@ test "a sign-out crosses from one large group to another" with scenarios {
     180:15:00  scale 60: counted 1-2,4-60; signed out 3
 
     """
-  with_tool(() => {
-    expect run_command("run", input: input) == CommandResult { stdout }
-  })
+  expect_log(input, stdout)
 }
 
-test "a scale that was cut off learns of a day-old sign-out" with scenarios {
+test "a scale that was cut off learns of a day-old sign-out" {
   input = """
     hives 40 50 90
     wait 1h
@@ -943,12 +901,10 @@ test "a scale that was cut off learns of a day-old sign-out" with scenarios {
      25:05:00  scale 1 shows 45.000 kg, over 2 hives
 
     """
-  with_tool(() => {
-    expect run_command("run", input: input) == CommandResult { stdout }
-  })
+  expect_log(input, stdout)
 }
 
-test "an old sign-out that comes back undoes neither a sign-in nor a spare" with scenarios {
+test "an old sign-out that comes back undoes neither a sign-in nor a spare" {
   input = """
     hives 40 50 90 62
     layout mesh
@@ -980,12 +936,10 @@ test "an old sign-out that comes back undoes neither a sign-in nor a spare" with
      27:00:00  settled: 64.000 kg on scales 1,3-4
 
     """
-  with_tool(() => {
-    expect run_command("run", input: input) == CommandResult { stdout }
-  })
+  expect_log(input, stdout)
 }
 
-test "a mesh of 100 settles in 2 hours, and again after each change" with scenarios {
+test "a mesh of 100 settles in 2 hours, and again after each change" {
   input = """
     hives{" 40".repeat(100)}
     layout mesh
@@ -1013,13 +967,10 @@ test "a mesh of 100 settles in 2 hours, and again after each change" with scenar
       8:00:00  settled: 40.750 kg on scales 1-100
 
     """
-  with_tool(() => {
-    expect run_command("run", input: input) == CommandResult { stdout }
-  })
+  expect_log(input, stdout)
 }
 
-test "two neighbors that are lifted at once take the further one's sign-out with them"
-    with scenarios {
+test "two neighbors that are lifted at once take the further one's sign-out with them" {
   input = """
     hives 40 50 90
     wait 1h
@@ -1041,12 +992,10 @@ test "two neighbors that are lifted at once take the further one's sign-out with
       3:00:00  scale 1: counted 1; signed out 2; silent 3
 
     """
-  with_tool(() => {
-    expect run_command("run", input: input) == CommandResult { stdout }
-  })
+  expect_log(input, stdout)
 }
 
-test "they can be lifted once a scale that's staying has both as signed out" with scenarios {
+test "two neighbors can be lifted together once a scale that's staying has both as signed out" {
   input = """
     hives 40 50 90
     wait 1h
@@ -1070,13 +1019,10 @@ test "they can be lifted once a scale that's staying has both as signed out" wit
       2:05:00  scale 1 shows 40.000 kg, over 1 hive
 
     """
-  with_tool(() => {
-    expect run_command("run", input: input) == CommandResult { stdout }
-  })
+  expect_log(input, stdout)
 }
 
-test "each of the table's columns is as wide as its widest cell, even in the last row"
-    with scenarios {
+test "each of the table's columns is as wide as its widest cell, even in the last row" {
   input = """
     hives 40 41 42 43 44 45 1000000
     signout 2
@@ -1099,7 +1045,5 @@ test "each of the table's columns is as wide as its widest cell, even in the las
                    7  1000000.000  1000000.000  250031.500  misses 1,3,5
 
     """
-  with_tool(() => {
-    expect run_command("run", input: input) == CommandResult { stdout }
-  })
+  expect_log(input, stdout)
 }
