@@ -1,0 +1,37 @@
+// What `roll` says that one scale knows.
+import server/scenarios
+import ../main { expect_log }
+
+with scenarios
+
+test "a roll has its four parts in order, and a restart forgets the silent hives" {
+  input = """
+    hives 41 42 43 44 45
+    layout mesh
+    crash 5
+    wait 1h
+    signout 2
+    remove 2
+    crash 3
+    wait 1d
+    roll 1
+    restart 4
+    wait 1h
+    roll 4
+    roll 3
+    read 4
+    """
+  stdout = """
+      0:00:00  crash 5
+      1:00:00  signout 2
+      1:00:00  remove 2
+      1:00:00  crash 3
+     25:00:00  scale 1: counted 1,4; signed out 2; silent 3; not heard 5
+     25:00:00  restart 4
+     26:00:00  scale 4: counted 1,4; signed out 2; not heard 3,5
+     26:00:00  scale 3 is down
+     26:00:00  scale 4 shows 42.500 kg, over 2 hives
+
+    """
+  expect_log(input, stdout)
+}
