@@ -70,6 +70,9 @@ expect problem_with("hives" + " 1".repeat(65_533)) == :too_many_hives
 
 expect parse(each("", "show", "seed 1")) fails Mistake { line_number: 1, problem: :no_hives }
 expect parse("# A yard\n\nshow") fails Mistake { line_number: 3, problem: :no_hives }
+expect parse("# A yard\n\nseed 1\nhives 1") fails Mistake { line_number: 3, problem: :no_hives }
+expect parse("# A yard\n\n") fails Mistake { line_number: 1, problem: :no_hives }
+expect parse("seed x\nhives 1") fails Mistake { line_number: 1, problem: :bad_seed }
 expect parse("hives 1\nshow\nhives 2") fails Mistake { line_number: 3, problem: :late_setup }
 
 fn hives(count: Size) -> Text { "hives" + " 9".repeat(count) }

@@ -67,3 +67,19 @@ test "every line of a script counts once, whichever way each is ended" (
     }
   })
 }
+
+test "a byte order mark at the start of a script is ignored" {
+  input = "\u{FEFF}hives 0 1000000\nread 2\ncrash 1\ncrash 2\nsettle 1h\nshow\n"
+  stdout = """
+      0:00:00  scale 2 shows 1000000.000 kg, over 1 hive
+      0:00:00  crash 1
+      0:00:00  crash 2
+      0:00:00  settled: every scale is down
+      0:00:00  the yard:
+               scale      hive kg  shows  truth  state
+                   1        0.000      -      -  down
+                   2  1000000.000      -      -  down
+
+    """
+  expect_log(input, stdout)
+}

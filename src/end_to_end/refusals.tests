@@ -30,3 +30,10 @@ test "a mesh that's too large is refused at its layout line" {
   input = "hives{" 9".repeat(2000)}\nlayout mesh\nhives 40\nread 1\n"
   expect_refusal(input, "line 2: a mesh can have at most 2,000 scales")
 }
+
+test "a setup line that comes after a step is refused" {
+  expect_refusal(
+    "hives 40 50\nread 1\nsilence 2h\n",
+    "line 3: the yard has to be set up before anything happens to it",
+  )
+}

@@ -35,3 +35,30 @@ test "a roll has its four parts in order, and a restart forgets the silent hives
     """
   expect_log(input, stdout)
 }
+
+test "a crashed hive is counted through a long silence, and then listed as silent" {
+  input = """
+    hives 30 40 50 80
+    layout ring
+    silence 3h
+    wait 1h
+    cut 2 3
+    crash 1
+    wait 2h
+    read 4
+    mend 2 3
+    wait 3h
+    roll 4
+    read 2
+    """
+  stdout = """
+      1:00:00  cut 2 3
+      1:00:00  crash 1
+      3:00:00  scale 4 shows 50.000 kg, over 4 hives
+      3:00:00  mend 2 3
+      6:00:00  scale 4: counted 2-4; silent 1
+      6:00:00  scale 2 shows 56.667 kg, over 3 hives
+
+    """
+  expect_log(input, stdout)
+}

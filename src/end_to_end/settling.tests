@@ -86,3 +86,26 @@ test "a mesh of 100 settles in 2 hours, and again after each change" {
     """
   expect_log(input, stdout)
 }
+
+test "a grid with a short last row splits into groups whose ids aren't in a run" {
+  input = """
+    hives 40 41 42 43.001 44
+    layout grid 3
+    wait 1h
+    settle 1h
+    crash 2
+    cut 5 4
+    wait 1d
+    settle 1h
+    roll 4
+    """
+  stdout = """
+      1:00:00  settled: 42.000 kg on scales 1-5
+      1:00:00  crash 2
+      1:00:00  cut 5 4
+     25:00:00  settled: 41.501 kg on scales 1,4; 42.000 kg on scale 3; 44.000 kg on scale 5
+     25:00:00  scale 4: counted 1,4; silent 2-3,5
+
+    """
+  expect_log(input, stdout)
+}

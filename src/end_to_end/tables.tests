@@ -59,3 +59,34 @@ test "each of the table's columns is as wide as its widest cell, even in the las
     """
   expect_log(input, stdout)
 }
+
+test "a settle that ends partway through a minute prints each kind of fault" {
+  input = """
+    hives 30 40 50 60
+    wait 1h
+    network loss 100%
+    weigh 1 36
+    crash 4
+    restart 2
+    settle 150s
+    network perfect
+    wait 1d
+    check
+    """
+  stdout = """
+      1:00:00  network loss 100%
+      1:00:00  weigh 1 36
+      1:00:00  crash 4
+      1:00:00  restart 2
+      1:02:30  NOT SETTLED after 0:02:30:
+               scale  hive kg   shows   truth  state
+                   1   36.000  46.500  42.000  still counts 4
+                   2   40.000  40.000  42.000  misses 1,3
+                   3   50.000  45.000  42.000  still counts 4; has an old weight for 1
+                   4   60.000       -       -  down
+      1:02:30  network perfect
+     25:02:30  settled: 42.000 kg on scales 1-3
+
+    """
+  expect_log(input, stdout, exit_code: 1)
+}

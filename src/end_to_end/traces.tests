@@ -212,3 +212,33 @@ test "a call that's on its way reaches the spare, which calls nobody itself" {
     """
   expect_log(input, stdout, command: "run --trace")
 }
+
+test "a press and its replies carry only the page of the pressed hive" {
+  input = """
+    hives 31 32 33 34 35 36 37 38 39 40 41 42 43 44 45 46 47 48
+    signout 17
+    wait 0s
+    signout 16
+    wait 0s
+    roll 16
+    roll 17
+    read 17
+    """
+  stdout = """
+      0:00:00  signout 17
+      0:00:00    call from 17 to 16, reports on 17 (17 signed out): takes 0s
+      0:00:00    call from 17 to 18, reports on 17 (17 signed out): takes 0s
+      0:00:00    reply from 16 to 17, no reports: takes 0s
+      0:00:00    reply from 18 to 17, reports on 18: takes 0s
+      0:00:00  signout 16
+      0:00:00    call from 16 to 15, reports on 16 (16 signed out): takes 0s
+      0:00:00    call from 16 to 17, reports on 16 (16 signed out): takes 0s
+      0:00:00    reply from 15 to 16, reports on 15: takes 0s
+      0:00:00    reply from 17 to 16, no reports: takes 0s
+      0:00:00  scale 16: counted 15; signed out 16-17; not heard 1-14,18
+      0:00:00  scale 17: counted 18; signed out 16-17; not heard 1-15
+      0:00:00  scale 17 shows 48.000 kg, over 1 hive
+
+    """
+  expect_log(input, stdout, command: "run --trace")
+}
