@@ -55,7 +55,9 @@ pub data Report {
   stamp: Stamp,
   weight: Weight,
   status: Status,
-  // How many times it has been sent, on its way here. That's fewer than the yard has scales.
+  // How many times it has been sent, on its way here. That's fewer than the yard has scales, so it
+  // fits in 16 bits, beside the status. An Int would make every report and entry larger, and yards
+  // of a few hundred scales about 6% slower.
   hops: u16,
   // How many more wakes it counts for. This is relative, so that scales need no shared clock.
   // Nothing goes by a sign-out's life, which may be below 0.
@@ -73,20 +75,20 @@ pub type Standing = counted | signed_out | silent
 
 pub type Scale {
   setup: Setup,
-  // The stamp of this scale's latest report.
-  now: Stamp,
-  status: Status,
-  // The newest report of each hive, including this scale's own. One that has expired is kept, since
-  // its stamp is what stops the same report, or an older one, from counting again.
-  entries: Map<Id, Entry>,
+  // The latest report of this scale's own hive.
+  own: Entry,
+  // The newest report of each other hive. One that has expired is kept, since its stamp is what
+  // stops the same report, or an older one, from counting again.
+  others: Map<Id, Entry>,
 }
-  // A scale always has a live report of its own hive, so it counts that unless it's signed out.
-  claim @entries.get(@setup.id) is some(own) and own.stamp == @now and own.expires > @now.wake
-  claim @entries.get(@setup.id) is some(own) and own.status == @status
-  // Its own report starts out with all of its hops, and the silence for its life.
-  claim @entries.get(@setup.id) is some(own) and own.hops == 0
-  claim @life_left(@setup.id) == @setup.silence
-  claim @now.wake >= 0 and @now.installation == @setup.installation
+  claim not @others.has(@setup.id)
+  // Its own report always has all of its hops, and the silence for its life. So a scale counts its
+  // own hive unless that's signed out.
+  claim @own.hops == 0 and @life_left(@setup.id) == @setup.silence
+  claim @wakes() >= 0 and @own.stamp.installation == @setup.installation
+
+// How many times this scale has woken since it booted, which is its only measure of time.
+fn Scale.wakes(self) -> Int { @own.stamp.wake }
 
 // Starts a scale that knows only its own weight. `boot` has to be higher at each start of one
 // installation, so the caller keeps it in flash, along with `status`. Everything else may be lost
@@ -96,58 +98,52 @@ pub fn Scale.start(take setup: Setup, boot: Int, weight: Weight, status: Status)
     result.weight_of(id) == if id == old setup.id { counts_as(weight, status) } else { none }
   }
 
-  claim result.now == Stamp { installation: old setup.installation, boot, wake: 0, press: 0 }
-  claim result.setup == old setup and result.status == status
+  claim result.own.stamp == Stamp { installation: old setup.installation, boot, wake: 0, press: 0 }
+  claim result.setup == old setup and result.own.status == status
 
   // It holds no expired report either, which could make it refuse news.
-  claim every id: Id { result.entries.has(id) == (id == old setup.id) }
+  claim result.others.is_empty()
 
-  now = Stamp { installation: setup.installation, boot, wake: 0, press: 0 }
-  var entries = Map<Id, Entry>()
-  entries[setup.id] = setup.own_entry(now, weight, status)
-  Scale { setup, now, status, entries }
+  stamp = Stamp { installation: setup.installation, boot, wake: 0, press: 0 }
+  own = setup.own_entry(stamp, weight, status)
+  Scale { setup, own, others: Map() }
 }
 
 // Records what the hive weighs now, and returns the call to send, unless there's nobody to call.
 pub fn Scale.wake(edit self, weight: Weight) -> Message? {
-  claim @now.boot == old @now.boot and @now.wake == old @now.wake + 1
-  claim @weight_of(@setup.id) == counts_as(weight, @status)
-  claim @status == old @status and @setup == old @setup
-  claim every id: Id {
-    id == @setup.id or @entries.get(id) == (old @entries).get(id)
-  }
+  claim @own.stamp.boot == old @own.stamp.boot and @wakes() == (old self).wakes() + 1
+  claim @weight_of(@setup.id) == counts_as(weight, @own.status)
+  claim @own.status == old @own.status and @setup == old @setup
+  claim identical(@others, old @others)
 
   claim match result {
     some(call) => call.kind == :call
       and @setup.neighbors.has(call.to)
-      and @setup.is_turn_of(@now.wake, call.to, call.page)
+      and @setup.is_turn_of(@wakes(), call.to, call.page)
       and @is_honest(call)
     none => @setup.neighbors.is_empty()
   }
 
-  @now.wake += 1
-  @entries[@setup.id] = @setup.own_entry(@now, weight, @status)
+  @own = @setup.own_entry(Stamp { ..@own.stamp, wake: @wakes() + 1 }, weight, @own.status)
   if @setup.neighbors.is_empty() { return none }
 
-  (neighbor, page) = @setup.turn(@now.wake)
+  (neighbor, page) = @setup.turn(@wakes())
   @message(:call, neighbor, page)
 }
 
 // Signs the hive out or in, and records what it weighs now. Returns a call to each neighbor, since
 // the hive may be carried off before the next wake. If it's already so signed, this does nothing.
 pub fn Scale.press(edit self, status: Status, weight: Weight) -> List<Message> {
-  claim @status == status and @setup == old @setup
+  claim @own.status == status and @setup == old @setup
 
   // It isn't a wake, so no report ages and no turn is skipped.
-  claim @now.boot == old @now.boot and @now.wake == old @now.wake
-  claim every id: Id {
-    id == @setup.id or @entries.get(id) == (old @entries).get(id)
-  }
+  claim @own.stamp.boot == old @own.stamp.boot and @wakes() == (old self).wakes()
+  claim identical(@others, old @others)
 
-  claim if status == old @status {
+  claim if status == old @own.status {
     identical(self, old self) and result.is_empty()
   } else {
-    @now > old @now
+    @own.stamp > old @own.stamp
       and @weight_of(@setup.id) == counts_as(weight, status)
       and result.map(call => call.to) == @setup.neighbors.sorted()
   }
@@ -156,10 +152,8 @@ pub fn Scale.press(edit self, status: Status, weight: Weight) -> List<Message> {
     call.kind == :call and call.page == page_of(@setup.id) and @is_honest(call)
   }
 
-  if status == @status { return [] }
-  @status = status
-  @now.press += 1
-  @entries[@setup.id] = @setup.own_entry(@now, weight, status)
+  if status == @own.status { return [] }
+  @own = @setup.own_entry(Stamp { ..@own.stamp, press: @own.stamp.press + 1 }, weight, status)
 
   own_page = (@setup.id - 1) / page_size
   @setup.neighbors.sorted().map(neighbor => @message(:call, neighbor, own_page))
@@ -167,7 +161,7 @@ pub fn Scale.press(edit self, status: Status, weight: Weight) -> List<Message> {
 
 // Keeps whatever is news in a message. Returns the reply to send, if the message is a call.
 pub fn Scale.receive(edit self, message: Message) -> Message? {
-  claim @now == old @now and @status == old @status and @setup == old @setup
+  claim @own == old @own and @setup == old @setup
 
   // No news is missed, and an entry changes only by taking a newer report of the same hive.
   claim every report in message.reports { report.id == @setup.id or @has_seen(report) }
@@ -196,8 +190,9 @@ pub fn Scale.counted(self) -> Map<Id, Weight> {
   claim every id: Id { result.get(id) == @weight_of(id) }
 
   var weights = Map<Id, Weight>()
-  for id, entry in @entries {
-    if entry.status == :signed_in and entry.expires > @now.wake { weights[id] = entry.weight }
+  if @standing(@own) == :counted { weights[@setup.id] = @own.weight }
+  for id, entry in @others {
+    if @standing(entry) == :counted { weights[id] = entry.weight }
   }
 
   weights
@@ -212,34 +207,40 @@ pub fn Scale.average(self) -> Kilograms? {
 
 // Returns the standing of each hive that this scale has heard of since it booted, and of its own.
 pub fn Scale.roll(self) -> Map<Id, Standing> {
-  claim every id: Id { result.has(id) == @entries.has(id) }
+  claim every id: Id { result.has(id) == (@entry_of(id) is not none) }
   claim every id: Id { (result.get(id) == :counted) == (@weight_of(id) is not none) }
-  claim every id, entry in @entries {
-    (result.get(id) == :signed_out) == (entry.status == :signed_out)
+  claim every id: Id {
+    (result.get(id) == :signed_out) == (@entry_of(id)?.status == :signed_out)
   }
 
   var standings = Map<Id, Standing>()
-  for id, entry in @entries {
-    standings[id] = match entry.status {
-      :signed_out => :signed_out
-      :signed_in => if entry.expires > @now.wake { :counted } else { :silent }
-    }
-  }
-
+  standings[@setup.id] = @standing(@own)
+  for id, entry in @others { standings[id] = @standing(entry) }
   standings
 }
 
-fn Scale.hear(edit self, report: Report) {
-  if not @is_news(report) { return }
-  Report { id, stamp, weight, status, hops, life } = report
-  @entries[id] = Entry { stamp, weight, status, hops, expires: @now.wake + life }
+// Only a signed-in report expires.
+fn Scale.standing(self, entry: Entry) -> Standing {
+  match entry.status {
+    :signed_out => :signed_out
+    :signed_in => if entry.expires > @wakes() { :counted } else { :silent }
+  }
 }
 
-// A scale takes nobody's word about its own hive.
-fn Scale.is_news(self, report: Report) -> Bool {
-  if report.id == @setup.id { return false }
-  held = @entries.get(report.id) else return true
-  report.stamp > held.stamp
+// Keeps a report if it's the newest of its hive. A scale takes nobody's word about its own.
+fn Scale.hear(edit self, report: Report) {
+  if report.id == @setup.id { return }
+
+  wakes = @wakes()
+  if edit @others.get(report.id) is some(held) {
+    if report.stamp > held.stamp { held = report.heard_at(wakes) }
+  } else {
+    @others[report.id] = report.heard_at(wakes)
+  }
+}
+
+fn Report.heard_at(self, wake: Int) -> Entry {
+  Entry { stamp: @stamp, weight: @weight, status: @status, hops: @hops, expires: wake + @life }
 }
 
 fn Scale.message(self, kind: Kind, to: Id, page: Page) -> Message {
@@ -264,19 +265,21 @@ fn Scale.message(self, kind: Kind, to: Id, page: Page) -> Message {
 
 // Returns what this scale would tell a neighbor about a hive, if anything.
 fn Scale.report_on(self, id: Id) -> Report? {
-  Entry { stamp, weight, status, hops, expires } = try @entries.get(id)
-  if status == :signed_in and expires <= @now.wake { return none }
+  // Trying the other hives first is a little faster, and this is the simulator's busiest line.
+  entry = @others.get(id) else if id == @setup.id { @own } else { return none }
+  if @standing(entry) == :silent { return none }
+  Entry { stamp, weight, status, hops, expires } = entry
 
   // A scale takes a report only once, so one that has visited the whole yard has nowhere new to go.
   // Without this limit, scales that restart and forget could pass it round forever.
   if Int(hops) + 1 >= @setup.yard_size { return none }
 
-  life = expires - @now.wake + @setup.allowance()
+  life = expires - @wakes() + @setup.allowance()
   Report { id, stamp, weight, status, hops: hops + 1, life }
 }
 
-fn Setup.own_entry(self, now: Stamp, weight: Weight, status: Status) -> Entry {
-  Entry { stamp: now, weight, status, hops: 0, expires: now.wake + @silence }
+fn Setup.own_entry(self, stamp: Stamp, weight: Weight, status: Status) -> Entry {
+  Entry { stamp, weight, status, hops: 0, expires: stamp.wake + @silence }
 }
 
 // The life that a scale adds to each report that it sends. The next report of that hive may have to

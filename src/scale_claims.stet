@@ -2,10 +2,15 @@
 // The program calls none of this.
 part of scale
 
+// The newest report that this scale holds of a hive, which may be its own.
+spec fn Scale.entry_of(self, id: Id) -> Entry? {
+  if id == @setup.id { @own } else { @others.get(id) }
+}
+
 // The weight that a hive counts for in this scale's average, if it counts at all.
 spec fn Scale.weight_of(self, id: Id) -> Weight? {
-  entry = try @entries.get(id)
-  if entry.expires > @now.wake { counts_as(entry.weight, entry.status) } else { none }
+  entry = try @entry_of(id)
+  if entry.expires > @wakes() { counts_as(entry.weight, entry.status) } else { none }
 }
 
 spec fn counts_as(weight: Weight, status: Status) -> Weight? {
@@ -13,23 +18,23 @@ spec fn counts_as(weight: Weight, status: Status) -> Weight? {
 }
 
 spec fn Scale.has_seen(self, report: Report) -> Bool {
-  @entries.get(report.id) is some(entry) and entry.stamp >= report.stamp
+  @entry_of(report.id) is some(entry) and entry.stamp >= report.stamp
 }
 
 spec fn Scale.is_updated_from(self, before: Scale, id: Id, reports: [Report]) -> Bool {
-  @entries.get(id) == before.entries.get(id)
+  @entry_of(id) == before.entry_of(id)
     or id != @setup.id and any report in reports {
       report.id == id and not before.has_seen(report) and @holds(report)
     }
 }
 
 spec fn Scale.holds(self, report: Report) -> Bool {
-  @entries.get(report.id) is some(entry)
+  @entry_of(report.id) is some(entry)
     and entry.stamp == report.stamp
     and entry.weight == report.weight
     and entry.status == report.status
     and entry.hops == report.hops
-    and entry.expires == @now.wake + report.life
+    and entry.expires == @wakes() + report.life
 }
 
 // A message is short, and reports on exactly the hives of its page that the sender has news of.
@@ -49,7 +54,7 @@ spec fn page_of(id: Id) -> Int { (id - 1) / 16 }
 
 // The hive's report has a hop left, and is either a sign-out or has life left.
 spec fn Scale.has_news_of(self, id: Id) -> Bool {
-  @entries.get(id) is some(entry)
+  @entry_of(id) is some(entry)
     and (entry.status == :signed_out or @life_left(id) > 0)
     and entry.hops + 1 < @setup.yard_size
 }
@@ -58,7 +63,7 @@ spec fn Scale.has_news_of(self, id: Id) -> Bool {
 // adds the allowance that README.md gives to the life that was left.
 spec fn Scale.may_pass_on(self, report: Report) -> Bool {
   @has_news_of(report.id)
-    and @entries.get(report.id) is some(entry)
+    and @entry_of(report.id) is some(entry)
     and report.stamp == entry.stamp
     and report.weight == entry.weight
     and report.status == entry.status
@@ -142,16 +147,15 @@ pub fn repeats_are_harmless(take scale: Scale, message: Message, meanwhile: [Eve
 // stays out. One that's signed out stays out from the start. Returns whether it's still counted
 // after the events.
 pub fn outlasts_stale_gossip(take scale: Scale, id: Id, events: [Event]) -> Bool {
-  proved require id != scale.setup.id and scale.entries.has(id)
+  proved require scale.others.has(id)
   proved require every event in events { scale.is_stale_for(id, event) }
   claim result
-    == ((old scale).entries[id].status == :signed_in
+    == ((old scale).others[id].status == :signed_in
       and events.count(event => event is :wake(_)) < (old scale).life_left(id))
 
   for at, event in events {
-    invariant scale.setup == (old scale).setup
-      and scale.entries.get(id) == (old scale).entries.get(id)
-    invariant scale.now.wake == (old scale).now.wake + events[..at].count(past => past is :wake(_))
+    invariant scale.setup == (old scale).setup and scale.entry_of(id) == (old scale).entry_of(id)
+    invariant scale.wakes() == (old scale).wakes() + events[..at].count(past => past is :wake(_))
 
     _ = scale.undergo(event)
   }
@@ -182,10 +186,10 @@ pub fn last_press_wins(
   take neighbor: Scale,
   events: [Event],
 ) -> Bool {
-  proved require status != pressed.status and pressed.setup.id != neighbor.setup.id
+  proved require status != pressed.own.status and pressed.setup.id != neighbor.setup.id
   proved require pressed.setup.yard_size > 1 and not pressed.setup.neighbors.is_empty()
-  proved require if neighbor.entries.get(pressed.setup.id) is some(held) {
-    held.stamp <= pressed.now
+  proved require if neighbor.entry_of(pressed.setup.id) is some(held) {
+    held.stamp <= pressed.own.stamp
   }
 
   proved require every event in events { pressed.is_up_to_date_with(event) }
@@ -194,8 +198,8 @@ pub fn last_press_wins(
   id = pressed.setup.id
   _ = neighbor.receive(pressed.press(status, weight)[0])
   for event in events {
-    invariant neighbor.entries.get(id) is some(held)
-      and held.stamp == pressed.now
+    invariant neighbor.entry_of(id) is some(held)
+      and held.stamp == pressed.own.stamp
       and held.status == status
       and held.weight == weight
 
@@ -213,7 +217,7 @@ pub fn last_press_wins(
 // Each report of this scale's hive that the event brings is one that it could have made by now.
 spec fn Scale.is_up_to_date_with(self, event: Event) -> Bool {
   :receive(message) = event else return true
-  every report in message.reports { report.id != @setup.id or report.stamp <= @now }
+  every report in message.reports { report.id != @setup.id or report.stamp <= @own.stamp }
 }
 
 // A neighbor that hears a spare counts its hive at once, whatever it held from the scales before
@@ -225,7 +229,7 @@ pub fn spare_takes_over(
   events: [Event],
 ) -> Bool {
   proved require setup.id != neighbor.setup.id and setup.yard_size > 1
-  proved require if neighbor.entries.get(setup.id) is some(held) {
+  proved require if neighbor.entry_of(setup.id) is some(held) {
     held.stamp.installation < setup.installation
   }
 
@@ -238,8 +242,8 @@ pub fn spare_takes_over(
   if neighbor.counted().get(id) != weight { return false }
 
   for event in events {
-    invariant neighbor.entries.get(id) is some(held)
-      and held.stamp == spare.now
+    invariant neighbor.entry_of(id) is some(held)
+      and held.stamp == spare.own.stamp
       and held.status == :signed_in
       and held.weight == weight
 
@@ -263,24 +267,25 @@ spec fn Setup.comes_after(self, event: Event) -> Bool {
 // report also needs the life to wait that long, but a sign-out may be of any age.
 pub fn news_is_passed_on(take scale: Scale, id: Id, position: Size, events: [Event]) -> Bool {
   proved require id <= scale.setup.yard_size and position < scale.setup.neighbors.size
-  proved require scale.entries.has(id) and scale.entries[id].hops + 1 < scale.setup.yard_size
-  proved require id == scale.setup.id
-    or scale.entries[id].status == :signed_out
-    or scale.life_left(id) > scale.setup.round()
+  proved require scale.entry_of(id) is some(held)
+    and held.hops + 1 < scale.setup.yard_size
+    and (id == scale.setup.id
+      or held.status == :signed_out
+      or scale.life_left(id) > scale.setup.round())
   proved require every event in events { scale.brings_only_lasting_news(id, event) }
   proved require events.count(event => event is :wake(_)) >= scale.setup.round()
   claim result
 
   neighbor = scale.setup.neighbors[position]
-  stamp = scale.entries[id].stamp
-  spec turn = scale.setup.next_turn(scale.now.wake, position, page_of(id))
+  stamp = if id == scale.setup.id { scale.own.stamp } else { scale.others[id].stamp }
+  spec turn = scale.setup.next_turn(scale.wakes(), position, page_of(id))
   for at, event in events {
-    invariant scale.setup == (old scale).setup and scale.now.wake < turn
-    invariant scale.now.wake == (old scale).now.wake + events[..at].count(past => past is :wake(_))
-    invariant scale.has_news_of(id) and scale.entries[id].stamp >= stamp
-    invariant id == scale.setup.id
-      or scale.entries[id].status == :signed_out
-      or scale.entries[id].expires > turn
+    invariant scale.setup == (old scale).setup and scale.wakes() < turn
+    invariant scale.wakes() == (old scale).wakes() + events[..at].count(past => past is :wake(_))
+    invariant scale.has_news_of(id)
+      and scale.entry_of(id) is some(held)
+      and held.stamp >= stamp
+      and (id == scale.setup.id or held.status == :signed_out or held.expires > turn)
 
     calls = scale.undergo(event).filter(sent => sent.kind == :call and sent.to == neighbor)
     if calls.any(call => call.reports.any(report => report.id == id and report.stamp >= stamp)) {
@@ -310,10 +315,10 @@ pub fn no_page_waits_long(take scale: Scale, page: Page, events: [Event]) -> Boo
   proved require events.count(event => event is :wake(_)) >= 2 * scale.setup.pages()
   claim result
 
-  spec turn = scale.setup.next_turn_of_page(scale.now.wake, page)
+  spec turn = scale.setup.next_turn_of_page(scale.wakes(), page)
   for at, event in events {
-    invariant scale.setup == (old scale).setup and scale.now.wake < turn
-    invariant scale.now.wake == (old scale).now.wake + events[..at].count(past => past is :wake(_))
+    invariant scale.setup == (old scale).setup and scale.wakes() < turn
+    invariant scale.wakes() == (old scale).wakes() + events[..at].count(past => past is :wake(_))
 
     if scale.undergo(event).any(sent => sent.kind == :call and sent.page == page) { return true }
   }
@@ -329,5 +334,5 @@ spec fn Scale.is_stale_for(self, id: Id, event: Event) -> Bool {
 }
 
 spec fn Scale.life_left(self, id: Id) -> Int {
-  if @entries.get(id) is some(entry) { entry.expires - @now.wake } else { 0 }
+  if @entry_of(id) is some(entry) { entry.expires - @wakes() } else { 0 }
 }

@@ -109,12 +109,14 @@ spec fn Departure.last_heard(self, by: Id, now: Int) -> Int {
 
 spec fn Departure.bounds_member(self, member: Member, now: Int) -> Bool {
   Member { scale, woke_at } = member
-  @allows(scale.setup) and woke_at <= now and every id, entry in scale.entries {
-    0 <= entry.hops < @yard_size
-      and if @cut_off.has(id) {
-        woke_at + longest_sleep * scale.life_left(id)
-          <= @last_heard(scale.setup.id, now) + @longest_life(entry.hops)
-      }
+  @allows(scale.setup) and woke_at <= now and every id: Id {
+    if scale.entry_of(id) is some(entry) {
+      0 <= entry.hops < @yard_size
+        and if @cut_off.has(id) {
+          woke_at + longest_sleep * scale.life_left(id)
+            <= @last_heard(scale.setup.id, now) + @longest_life(entry.hops)
+        }
+    }
   }
 }
 
