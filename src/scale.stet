@@ -9,7 +9,7 @@
 //
 // A report also says whether its hive is signed out. One that does is left out of the average, and
 // is passed on however old it is, since its scale may be gone and never make another.
-part scale_claims, scale_departure
+part scale_terms, scale_turns, scale_claims, scale_departure
 
 import ./hive { Id, Kilograms, Status, Weight }
 

@@ -1,117 +1,6 @@
-// The terms that the scale's claims use, and the harms that its rules are proved to prevent.
-// The program calls none of this.
+// The promises that one scale keeps, whatever happens to it. Each is a function that puts a real
+// scale through any events, and claims how that ends. The program calls none of them.
 part of scale
-
-// The newest report that this scale holds of a hive, which may be its own.
-spec fn Scale.entry_of(self, id: Id) -> Entry? {
-  if id == @setup.id { @own } else { @others.get(id) }
-}
-
-// The weight that a hive counts for in this scale's average, if it counts at all.
-spec fn Scale.weight_of(self, id: Id) -> Weight? {
-  entry = try @entry_of(id)
-  if entry.expires > @wakes() { counts_as(entry.weight, entry.status) } else { none }
-}
-
-spec fn counts_as(weight: Weight, status: Status) -> Weight? {
-  if status == :signed_out { none } else { weight }
-}
-
-spec fn Scale.has_seen(self, report: Report) -> Bool {
-  @entry_of(report.id) is some(entry) and entry.stamp >= report.stamp
-}
-
-spec fn Scale.is_updated_from(self, before: Scale, id: Id, reports: [Report]) -> Bool {
-  @entry_of(id) == before.entry_of(id)
-    or id != @setup.id and any report in reports {
-      report.id == id and not before.has_seen(report) and @holds(report)
-    }
-}
-
-spec fn Scale.holds(self, report: Report) -> Bool {
-  @entry_of(report.id) is some(entry)
-    and entry.stamp == report.stamp
-    and entry.weight == report.weight
-    and entry.status == report.status
-    and entry.hops == report.hops
-    and entry.expires == @wakes() + report.life
-}
-
-// A message is short, and reports on exactly the hives of its page that the sender has news of.
-spec fn Scale.is_honest(self, message: Message) -> Bool {
-  Message { from, page, reports, .. } = message
-  from == @setup.id
-    and reports.size <= 16
-    and every report in reports { page_of(report.id) == page and @may_pass_on(report) }
-    and every id: Id {
-      if page_of(id) == page and @has_news_of(id) {
-        any report in reports { report.id == id }
-      }
-    }
-}
-
-spec fn page_of(id: Id) -> Int { (id - 1) / 16 }
-
-// The hive's report has a hop left, and is either a sign-out or has life left.
-spec fn Scale.has_news_of(self, id: Id) -> Bool {
-  @entry_of(id) is some(entry)
-    and (entry.status == :signed_out or @life_left(id) > 0)
-    and entry.hops + 1 < @setup.yard_size
-}
-
-// The sender hasn't changed the report's stamp, weight or status. Each sending uses up one hop, and
-// adds the allowance that README.md gives to the life that was left.
-spec fn Scale.may_pass_on(self, report: Report) -> Bool {
-  @has_news_of(report.id)
-    and @entry_of(report.id) is some(entry)
-    and report.stamp == entry.stamp
-    and report.weight == entry.weight
-    and report.status == entry.status
-    and report.hops == entry.hops + 1
-    and report.life == @life_left(report.id) + 2 * (@setup.round() + 1)
-}
-
-// How many wakes it takes to call each neighbor about each page.
-spec fn Setup.round(self) -> Int { @neighbors.size * @pages() }
-
-spec fn Setup.pages(self) -> Int { page_of(@yard_size) + 1 }
-
-spec fn Setup.is_turn_of(self, wake: Int, neighbor: Id, page: Int) -> Bool {
-  @neighbors.size > 0
-    and wake >= 0
-    and neighbor == @neighbors[wake % @neighbors.size]
-    and page == (wake / @neighbors.size + wake % @neighbors.size) % @pages()
-}
-
-// The first wake after `wake` at which this page goes to the neighbor in this position.
-spec fn Setup.next_turn(self, wake: Int, position: Int, page: Int) -> Int {
-  require wake >= 0, 0 <= position < @neighbors.size, 0 <= page < @pages()
-  claim wake < result <= wake + @round()
-  claim @is_turn_of(result, @neighbors[position], page)
-
-  pass = (page - position).floor_mod(@pages())
-  place = pass * @neighbors.size + position
-  rounds = wake / @round() + if place > wake % @round() { 0 } else { 1 }
-  prove (rounds * @round() + place) / @neighbors.size == rounds * @pages() + pass
-  prove (rounds * @round() + place) % @neighbors.size == position
-  prove (pass + position) % @pages() == page
-  prove (rounds * @pages() + pass + position) % @pages() == page
-  rounds * @round() + place
-}
-
-// The first wake after `wake` at which this page goes to anyone. That's in the next pass through
-// the neighbors, if it isn't in this one.
-spec fn Setup.next_turn_of_page(self, wake: Int, page: Int) -> Int {
-  require wake >= 0, 0 <= page < @pages() <= @neighbors.size
-  claim wake < result <= wake + 2 * @pages()
-  claim @is_turn_of(result, @neighbors[result % @neighbors.size], page)
-
-  pass = (wake + 1) / @neighbors.size
-  position = (wake + 1) % @neighbors.size
-  ahead = (page - pass - position).floor_mod(@pages())
-  if position + ahead < @neighbors.size { return pass * @neighbors.size + position + ahead }
-  (pass + 1) * @neighbors.size + (page - pass - 1).floor_mod(@pages())
-}
 
 // Anything that can happen to a scale while it keeps running.
 pub type Event = wake(Weight) | press(Status, Weight) | receive(Message)
@@ -161,6 +50,14 @@ pub fn outlasts_stale_gossip(take scale: Scale, id: Id, events: [Event]) -> Bool
   }
 
   scale.counted().has(id)
+}
+
+// The event brings no report of this hive that's newer than the one that the scale holds.
+spec fn Scale.is_stale_for(self, id: Id, event: Event) -> Bool {
+  match event {
+    :wake(_) | :press(_, _) => true
+    :receive(message) => every report in message.reports { report.id != id or @has_seen(report) }
+  }
 }
 
 // A fresh report gets its hive counted at the new weight, whether or not it had been dropped or
@@ -324,15 +221,4 @@ pub fn no_page_waits_long(take scale: Scale, page: Page, events: [Event]) -> Boo
   }
 
   false
-}
-
-spec fn Scale.is_stale_for(self, id: Id, event: Event) -> Bool {
-  match event {
-    :wake(_) | :press(_, _) => true
-    :receive(message) => every report in message.reports { report.id != id or @has_seen(report) }
-  }
-}
-
-spec fn Scale.life_left(self, id: Id) -> Int {
-  if @entry_of(id) is some(entry) { entry.expires - @wakes() } else { 0 }
 }
