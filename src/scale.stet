@@ -120,7 +120,7 @@ pub fn Scale.wake(edit self, weight: Weight) -> Message? {
     some(call) => call.kind == :call
       and @setup.neighbors.has(call.to)
       and @setup.is_turn_of(@wakes(), call.to, call.page)
-      and @is_honest(call)
+      and @may_send(call)
     none => @setup.neighbors.is_empty()
   }
 
@@ -149,7 +149,7 @@ pub fn Scale.press(edit self, status: Status, weight: Weight) -> List<Message> {
   }
 
   claim every call in result {
-    call.kind == :call and call.page == page_of(@setup.id) and @is_honest(call)
+    call.kind == :call and call.page == page_of(@setup.id) and @may_send(call)
   }
 
   if status == @own.status { return [] }
@@ -171,7 +171,7 @@ pub fn Scale.receive(edit self, message: Message) -> Message? {
       and reply.kind == :reply
       and reply.to == message.from
       and reply.page == message.page
-      and (old self).is_honest(reply)
+      and (old self).may_send(reply)
     none => message.kind == :reply
   }
 
@@ -244,7 +244,7 @@ fn Report.heard_at(self, wake: Int) -> Entry {
 }
 
 fn Scale.message(self, kind: Kind, to: Id, page: Page) -> Message {
-  claim result.kind == kind and result.to == to and result.page == page and @is_honest(result)
+  claim result.kind == kind and result.to == to and result.page == page and @may_send(result)
 
   var reports = List<Report>()
   reports.reserve(page_size)

@@ -62,7 +62,7 @@ spec fn Scale.is_stale_for(self, id: Id, event: Event) -> Bool {
 
 // A fresh report gets its hive counted at the new weight, whether or not it had been dropped or
 // signed out. If the report says that it's signed out, the hive is left out at once.
-pub fn returns_are_counted(take scale: Scale, message: Message, fresh: Report) -> Bool {
+pub fn fresh_report_takes_effect(take scale: Scale, message: Message, fresh: Report) -> Bool {
   proved require fresh.id != scale.setup.id and not scale.has_seen(fresh)
   proved require fresh.life > 0 or fresh.status == :signed_out
   proved require message.reports.has(fresh)
@@ -72,6 +72,35 @@ pub fn returns_are_counted(take scale: Scale, message: Message, fresh: Report) -
   _ = scale.receive(message)
   scale.counted().get(fresh.id)
     == if fresh.status == :signed_in { some(fresh.weight) } else { none }
+}
+
+// A scale that holds a hive's status and weight goes by them while it hears nothing newer, though a
+// signed-in report may expire. The next two promises both end this way.
+fn keeps_going_by(
+  take scale: Scale,
+  id: Id,
+  status: Status,
+  weight: Weight,
+  events: [Event],
+) -> Bool {
+  proved require scale.others.get(id) is some(held)
+    and held.status == status
+    and held.weight == weight
+  proved require every event in events { scale.is_stale_for(id, event) }
+  claim result
+
+  for event in events {
+    invariant scale.others.get(id) == (old scale).others.get(id)
+
+    _ = scale.undergo(event)
+  }
+
+  counted = scale.counted().get(id)
+  is_listed_out = scale.roll().get(id) == :signed_out
+  match status {
+    :signed_out => is_listed_out and counted is none
+    :signed_in => not is_listed_out and (counted is none or counted == weight)
+  }
 }
 
 // A neighbor that hears a press goes by it from then on, whatever arrives from before it. So a hive
@@ -92,23 +121,8 @@ pub fn last_press_wins(
   proved require every event in events { pressed.is_up_to_date_with(event) }
   claim result
 
-  id = pressed.setup.id
   _ = neighbor.receive(pressed.press(status, weight)[0])
-  for event in events {
-    invariant neighbor.entry_of(id) is some(held)
-      and held.stamp == pressed.own.stamp
-      and held.status == status
-      and held.weight == weight
-
-    _ = neighbor.undergo(event)
-  }
-
-  counted = neighbor.counted().get(id)
-  is_listed_out = neighbor.roll().get(id) == :signed_out
-  match status {
-    :signed_out => is_listed_out and counted is none
-    :signed_in => not is_listed_out and (counted is none or counted == weight)
-  }
+  keeps_going_by(neighbor, pressed.setup.id, status, weight, events)
 }
 
 // Each report of this scale's hive that the event brings is one that it could have made by now.
@@ -138,17 +152,7 @@ pub fn spare_takes_over(
   _ = neighbor.receive(spare.message(:call, neighbor.setup.id, (id - 1) / page_size))
   if neighbor.counted().get(id) != weight { return false }
 
-  for event in events {
-    invariant neighbor.entry_of(id) is some(held)
-      and held.stamp == spare.own.stamp
-      and held.status == :signed_in
-      and held.weight == weight
-
-    _ = neighbor.undergo(event)
-  }
-
-  counted = neighbor.counted().get(id)
-  neighbor.roll().get(id) != :signed_out and (counted is none or counted == weight)
+  keeps_going_by(neighbor, id, :signed_in, weight, events)
 }
 
 // Each report of this hive that the event brings is from a scale that was installed earlier.

@@ -44,17 +44,28 @@ spec fn Scale.holds(self, report: Report) -> Bool {
     and entry.expires == @wakes() + report.life
 }
 
-// A message is short, and reports on exactly the hives of its page that the sender has news of.
+// All that's claimed of each message that a scale sends.
+spec fn Scale.may_send(self, message: Message) -> Bool {
+  is_short(message) and @is_honest(message) and @is_complete(message)
+}
+
+spec fn is_short(message: Message) -> Bool {
+  message.reports.size <= 16
+    and every report in message.reports { page_of(report.id) == message.page }
+}
+
+// It names its sender, and says only what the sender holds.
 spec fn Scale.is_honest(self, message: Message) -> Bool {
-  Message { from, page, reports, .. } = message
-  from == @setup.id
-    and reports.size <= 16
-    and every report in reports { page_of(report.id) == page and @may_pass_on(report) }
-    and every id: Id {
-      if page_of(id) == page and @has_news_of(id) {
-        any report in reports { report.id == id }
-      }
+  message.from == @setup.id and every report in message.reports { @may_pass_on(report) }
+}
+
+// It reports on each hive of its page that the sender has news of.
+spec fn Scale.is_complete(self, message: Message) -> Bool {
+  every id: Id {
+    if page_of(id) == message.page and @has_news_of(id) {
+      any report in message.reports { report.id == id }
     }
+  }
 }
 
 // The hive's report has a hop left, and is either a sign-out or has life left.
