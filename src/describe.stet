@@ -1,6 +1,7 @@
 // Puts the state of a yard into words.
 import unicode
 import ./hive { Id, Kilograms, Weight }
+import ./runs { Runs }
 import ./scale { Message, Scale, Standing }
 import ./truth { Group }
 import ./yard { Absence, Fate, Stand, Yard }
@@ -27,11 +28,11 @@ pub fn roll(yard: Yard, id: Id) -> Text {
   var parts = List<Text>()
   for standing in [Standing.counted, :signed_out, :silent] {
     ids = heard.filter(other => standings[other] == standing)
-    if not ids.is_empty() { parts.push("{label(standing)} {ranges(ids)}") }
+    if not ids.is_empty() { parts.push("{label(standing)} {Runs.of(ids)}") }
   }
 
-  not_heard = without([Run { first: 1, last: yard.stands.size }], heard)
-  if not not_heard.is_empty() { parts.push("not heard {list_runs(not_heard)}") }
+  not_heard = Runs.up_to(yard.stands.size).without(heard)
+  if not not_heard.is_empty() { parts.push("not heard {not_heard}") }
   "scale {id}: {parts.join("; ")}"
 }
 
@@ -52,7 +53,7 @@ pub fn agreement(yard: Yard) -> Text {
       ids = group.members
       running = yard.stand(ids[0]).scale else panic("a group's scales are running")
       shown: Text = if running.average() is some(average) { "{average} kg" } else { "no average" }
-      "{shown} on {if ids.size == 1 { "scale" } else { "scales" }} {ranges(ids)}"
+      "{shown} on {if ids.size == 1 { "scale" } else { "scales" }} {Runs.of(ids)}"
     })
     .join("; ")
 }
@@ -68,7 +69,7 @@ pub fn survey(yard: Yard, write_line: fn(Str)) {
     for id in group.members { group_of[id] = at }
   }
 
-  signed_in = groups.map(group => runs_of(group.weights.keys()))
+  signed_in = groups.map(group => Runs.of(group.weights.keys()))
   left_columns = figures(yard, groups)
   lines = left_columns.lines()
   write_line("{lines[0]}  state")
@@ -99,7 +100,7 @@ fn figures(yard: Yard, groups: [Group]) -> Text {
   unicode.format_table(rows, [:right, :right, :right, :right])
 }
 
-fn state(stand: Stand, real: Map<Id, Weight>, real_ids: [Run]) -> Text {
+fn state(stand: Stand, real: Map<Id, Weight>, real_ids: Runs) -> Text {
   running = stand.scale else panic("a group's scales are running")
   away = if stand.is_away { "away, " } else { "" }
   signed_out = if stand.status == :signed_out { "signed out, " } else { "" }
@@ -129,81 +130,26 @@ pub fn unheard(message: Message, absence: Absence) -> Text {
 // Says who sent a message to whom, which hives it reports on, and which of those are signed out.
 fn heading(message: Message) -> Text {
   ids = message.reports.map(report => report.id)
-  contents = if ids.is_empty() { "no reports" } else { "reports on {ranges(ids)}" }
+  contents = if ids.is_empty() { "no reports" } else { "reports on {Runs.of(ids)}" }
   signed_out =
     message.reports.filter(report => report.status == :signed_out).map(report => report.id)
-  note: Text = if signed_out.is_empty() { "" } else { " ({ranges(signed_out)} signed out)" }
+  note: Text = if signed_out.is_empty() { "" } else { " ({Runs.of(signed_out)} signed out)" }
   "{message.kind.name} from {message.from} to {message.to}, {contents}{note}"
 }
 
 // `real` is what the scale ought to count, and `real_ids` is its ids. A scale may miss most of a
 // large yard, so going through those one by one, for each scale, would take too long.
-fn verdict(scale: Scale, real: Map<Id, Weight>, real_ids: [Run]) -> Text {
+fn verdict(scale: Scale, real: Map<Id, Weight>, real_ids: Runs) -> Text {
   counted = scale.counted()
-  missing = without(real_ids, counted.keys())
+  missing = real_ids.without(counted.keys())
   departed = counted.keys().filter(id => not real.has(id))
   outdated = counted.keys().filter(id => real.get(id) is some(weight) and weight != counted[id])
 
   var faults = List<Text>()
-  if not missing.is_empty() { faults.push("misses {list_runs(missing)}") }
-  if not departed.is_empty() { faults.push("still counts {ranges(departed)}") }
-  if not outdated.is_empty() { faults.push("has an old weight for {ranges(outdated)}") }
+  if not missing.is_empty() { faults.push("misses {missing}") }
+  if not departed.is_empty() { faults.push("still counts {Runs.of(departed)}") }
+  if not outdated.is_empty() { faults.push("has an old weight for {Runs.of(outdated)}") }
   if faults.is_empty() { "right" } else { faults.join("; ") }
 }
 
-// Lists ids in order, with each run shortened, as in 1-4,7.
-fn ranges(ids: [Id]) -> Text { list_runs(runs_of(ids)) }
-
-// The ids from `first` to `last`. A list of runs is in order, with gaps between them.
-data Run { first: Id, last: Id }
-
-fn runs_of(ids: [Id]) -> List<Run> {
-  var runs = List<Run>()
-  for id in ids.sorted() {
-    if edit runs.last() is some(run) and run.last + 1 == id {
-      run.last = id
-    } else {
-      runs.push(Run { first: id, last: id })
-    }
-  }
-
-  runs
-}
-
-// Returns what's left of the runs once these ids are taken out.
-fn without(runs: [Run], ids: [Id]) -> List<Run> {
-  holes = ids.sorted()
-  var left = List<Run>()
-  for run in runs {
-    var first: Int = run.first
-    for hole in holes[holes.partition_point(id => id < run.first)..] {
-      if hole > run.last { break }
-      if first < hole { left.push(Run { first, last: hole - 1 }) }
-      first = hole + 1
-    }
-
-    if first <= run.last { left.push(Run { first, last: run.last }) }
-  }
-
-  left
-}
-
-// One table may list two billion runs, so this makes no text for each.
-fn list_runs(runs: [Run]) -> Text {
-  var text = ""
-  for at, run in runs {
-    if at > 0 { text.push(',') }
-    text.add_int(run.first)
-    if run.last != run.first {
-      text.push('-')
-      text.add_int(run.last)
-    }
-  }
-
-  text
-}
-
 expect clock(0) == "0:00:00" and clock(26 * 3600 + 305) == "26:05:05"
-expect ranges([7, 2, 1, 3, 10, 9]) == "1-3,7,9-10"
-expect list_runs(without(runs_of([1, 2, 3, 5, 7, 8]), [8, 2, 4, 5])) == "1,3,7"
-expect without(runs_of([hive.max_id]), [hive.max_id]).is_empty()
