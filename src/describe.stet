@@ -1,10 +1,9 @@
-// Puts the state of a yard into words.
-import unicode
-import ./hive { Id, Kilograms, Weight }
+// Words the log's lines: readings, rolls, settled yards and traced messages.
+import ./hive { Id }
 import ./runs { Runs }
-import ./scale { Message, Scale, Standing }
-import ./truth { Group }
-import ./yard { Absence, Fate, Stand, Yard }
+import ./scale { Message, Standing }
+import ./truth
+import ./yard { Absence, Fate, Yard }
 
 // Writes seconds as hours, minutes and seconds, such as 26:05:00.
 pub fn clock(seconds: Int) -> Text {
@@ -58,59 +57,6 @@ pub fn agreement(yard: Yard) -> Text {
     .join("; ")
 }
 
-// Writes a table that sets what each scale shows beside the truth, a line at a time.
-//
-// A row's state may list half of the yard, so only one is held at once. It's the last column, and
-// the others can be lined up without it.
-pub fn survey(yard: Yard, write_line: fn(Str)) {
-  groups = truth.groups(yard)
-  var group_of = Map<Id, Size>()
-  for at, group in groups {
-    for id in group.members { group_of[id] = at }
-  }
-
-  signed_in = groups.map(group => Runs.of(group.weights.keys()))
-  left_columns = figures(yard, groups)
-  lines = left_columns.lines()
-  write_line("{lines[0]}  state")
-  for stand in yard.stands {
-    id = stand.setup.id
-    match group_of.get(id) {
-      some(at) => write_line("{lines[id]}  {state(stand, groups[at].weights, signed_in[at])}")
-      none => write_line("{lines[id]}  down")
-    }
-  }
-}
-
-// Returns the table without its last column. After the heading, line n is scale n's.
-fn figures(yard: Yard, groups: [Group]) -> Text {
-  // These rows stay for the scales that are in no group.
-  var rows: List<List<Text>> =
-    yard.stands.map(stand => ["{stand.setup.id}", "{stand.weight}", "-", "-"])
-  for group in groups {
-    true_average = cell(hive.average(group.weights.values()))
-    for id in group.members {
-      stand = yard.stand(id)
-      running = stand.scale else panic("a group's scales are running")
-      rows[id - 1] = ["{id}", "{stand.weight}", cell(running.average()), true_average]
-    }
-  }
-
-  rows.insert(0, ["scale", "hive kg", "shows", "truth"])
-  unicode.format_table(rows, [:right, :right, :right, :right])
-}
-
-fn state(stand: Stand, real: Map<Id, Weight>, real_ids: Runs) -> Text {
-  running = stand.scale else panic("a group's scales are running")
-  away = if stand.is_away { "away, " } else { "" }
-  signed_out = if stand.status == :signed_out { "signed out, " } else { "" }
-  "{away}{signed_out}{verdict(running, real, real_ids)}"
-}
-
-fn cell(average: Kilograms?) -> Text {
-  if average is some(shown) { "{shown}" } else { "-" }
-}
-
 // Says what the network did with a message.
 pub fn transmission(message: Message, fate: Fate) -> Text {
   outcome: Text = match fate {
@@ -135,21 +81,6 @@ fn heading(message: Message) -> Text {
     message.reports.filter(report => report.status == :signed_out).map(report => report.id)
   note: Text = if signed_out.is_empty() { "" } else { " ({Runs.of(signed_out)} signed out)" }
   "{message.kind.name} from {message.from} to {message.to}, {contents}{note}"
-}
-
-// `real` is what the scale ought to count, and `real_ids` is its ids. A scale may miss most of a
-// large yard, so going through those one by one, for each scale, would take too long.
-fn verdict(scale: Scale, real: Map<Id, Weight>, real_ids: Runs) -> Text {
-  counted = scale.counted()
-  missing = real_ids.without(counted.keys())
-  departed = counted.keys().filter(id => not real.has(id))
-  outdated = counted.keys().filter(id => real.get(id) is some(weight) and weight != counted[id])
-
-  var faults = List<Text>()
-  if not missing.is_empty() { faults.push("misses {missing}") }
-  if not departed.is_empty() { faults.push("still counts {Runs.of(departed)}") }
-  if not outdated.is_empty() { faults.push("has an old weight for {Runs.of(outdated)}") }
-  if faults.is_empty() { "right" } else { faults.join("; ") }
 }
 
 expect clock(0) == "0:00:00" and clock(26 * 3600 + 305) == "26:05:05"

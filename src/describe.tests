@@ -3,11 +3,11 @@ import ./trials { Trial }
 import ./troubles { HiveTrouble, medium_yard }
 import ./yard { Plan }
 
-type Minutes = Int where 0 <= it <= 15
+pub type Minutes = Int where 0 <= it <= 15
 
 // Reads back the ids that follow these words in a roll or a row of the table. Each run has to be as
 // long as it can be, and in order.
-fn ids_after(words: Str, row: Str) -> List<Int> {
+pub fn ids_after(words: Str, row: Str) -> List<Int> {
   var ids = List<Int>()
   rest = row.cut_text(words).1 else return ids
   for run in rest.cut(';').0.split(',') {
@@ -21,7 +21,7 @@ fn ids_after(words: Str, row: Str) -> List<Int> {
 }
 
 // The wait comes before each trouble, so that the scales haven't caught up with the last one.
-fn just_after(story: [(HiveTrouble, Minutes)], seed: u64, silence: Int) -> Trial {
+pub fn just_after(story: [(HiveTrouble, Minutes)], seed: u64, silence: Int) -> Trial {
   weights = List<hive.Weight>.filled(medium_yard, 40)
   var trial = Trial(Plan { weights, links: Layout.grid(4).links(medium_yard), silence, seed })
   for (trouble, minutes) in story {
@@ -30,27 +30,6 @@ fn just_after(story: [(HiveTrouble, Minutes)], seed: u64, silence: Int) -> Trial
   }
 
   trial
-}
-
-test "the table names exactly the hives that each scale has wrong" (
-  seed: u64,
-  story: List<(HiveTrouble, Minutes)>,
-) {
-  Trial { model, yard } = just_after(story, seed, silence: 60)
-  var rows = List<Text>()
-  survey(yard, line => rows.push(line))
-  ids = List<Id>.filled_by(medium_yard, index => index + 1)
-  for id in ids {
-    running = yard.stand(id).scale else continue
-    counted = running.counted()
-    real = model.counted_by(id)
-    expect ids_after("misses ", rows[id]) == ids.filter(n => real.has(n) and not counted.has(n))
-    expect ids_after("counts ", rows[id]) == ids.filter(n => counted.has(n) and not real.has(n))
-    expect ids_after("weight for ", rows[id])
-      == ids.filter(n => counted.has(n) and real.has(n) and counted[n] != real[n])
-    expect rows[id].ends_with("right") == (counted == real)
-    expect rows[id].contains("signed out, ") == model.is_signed_out(id)
-  }
 }
 
 test "a roll has each hive in one part, and leaves out the empty parts" (

@@ -3,6 +3,7 @@ import ./describe
 import ./network { Seconds }
 import ./scale { Message }
 import ./script { Script }
+import ./survey
 import ./truth
 import ./yard { Absence, Fate, Listener, Yard }
 
@@ -71,5 +72,5 @@ fn log(now: Int, text: Str) {
 
 fn show(yard: Yard, title: Str) {
   log(yard.now, title)
-  describe.survey(yard, line => Console.print("{" ".repeat(clock_width)}  {line}"))
+  survey.write(yard, line => Console.print("{" ".repeat(clock_width)}  {line}"))
 }
