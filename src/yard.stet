@@ -74,7 +74,14 @@ pub data Stand {
 
 // A timer names the installation and the boot that set it, so that it doesn't go off after a
 // replacement or a restart.
-type Event = timer(Id, installation: Int, boot: Int) | arrival(Message)
+data Timer { id: Id, installation: Int, boot: Int }
+
+// The one timer that may wake this stand's scale.
+fn Stand.timer(self) -> Timer {
+  Timer { id: @setup.id, installation: @setup.installation, boot: @boots }
+}
+
+type Event = timer(Timer) | arrival(Message)
 data Scheduled { at: Int, order: Int, event: Event }
 
 pub type Yard {
@@ -131,7 +138,7 @@ pub fn Yard.run(edit self, span: Seconds) {
     Scheduled { at, event, .. } = @agenda.pop(is_earlier) else panic("it was just seen")
     @now = at
     match event {
-      :timer(id, installation, boot) => @wake(id, installation, boot)
+      :timer(timer) => @wake(timer)
       :arrival(message) => @deliver(message)
     }
   }
@@ -149,8 +156,8 @@ fn Yard.boot(edit self, id: Id) {
   edit stand = @stand(id)
   stand.boots += 1
   stand.scale = Scale.start(stand.setup, stand.boots, stand.weight, stand.status)
-  timer = Event.timer(id, stand.setup.installation, stand.boots)
-  @schedule(@rng.between(1, wake_interval), timer)
+  timer = stand.timer()
+  @schedule(@rng.between(1, wake_interval), :timer(timer))
 }
 
 // The stand is made afresh, so that nothing is left of the old scale's memory or flash.
@@ -180,13 +187,13 @@ fn Yard.replace(edit self, id: Id) {
   @boot(id)
 }
 
-fn Yard.wake(edit self, id: Id, installation: Int, boot: Int) {
-  edit stand = @stand(id)
-  if installation != stand.setup.installation or boot != stand.boots { return }
+fn Yard.wake(edit self, timer: Timer) {
+  edit stand = @stand(timer.id)
+  if timer != stand.timer() { return }
   edit running = stand.scale else return
   if running.wake(stand.weight) is some(call) { @send(call) }
   sleep = wake_interval + @rng.between(-timer_error, timer_error)
-  @schedule(sleep, :timer(id, installation, boot))
+  @schedule(sleep, :timer(timer))
 }
 
 fn Yard.press(edit self, id: Id, status: Status) {
