@@ -1,4 +1,4 @@
-// Words the log's lines: readings, rolls, settled yards and traced messages.
+// Words the log's lines: steps, readings, rolls, settled yards and traced messages.
 import ./hive { Id }
 import ./runs { Runs }
 import ./scale { Message, Standing }
@@ -8,6 +8,11 @@ import ./yard { Absence, Fate, Yard }
 // Writes seconds as hours, minutes and seconds, such as 26:05:00.
 pub fn clock(seconds: Int) -> Text {
   "{seconds / 3600}:{(seconds / 60 % 60).zero_pad(2)}:{(seconds % 60).zero_pad(2)}"
+}
+
+// Repeats a step of the script, and names the down scale that blocked it, if one did.
+pub fn step(text: Str, blocked_by: Id?) -> Text {
+  if blocked_by is some(id) { "{text}: {down(id)}" } else { text }
 }
 
 // Says what the beekeeper sees on one scale.
@@ -41,7 +46,7 @@ table label(standing: Standing) -> Str {
   :silent     => "silent"
 }
 
-pub fn down(id: Id) -> Text { "scale {id} is down" }
+fn down(id: Id) -> Text { "scale {id} is down" }
 
 // Says what each group's scales show. They have to have settled, since it asks only one of each.
 pub fn agreement(yard: Yard) -> Text {

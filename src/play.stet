@@ -15,11 +15,9 @@ pub fn play(script: Script) -> Bool uses Console, Listener {
   var yard = Yard(script.plan), all_passed = true
   for step in script.steps {
     match step.action {
-      :change(:press(id, _)) if yard.stand(id).scale is none => {
-        log(yard.now, "{step.text}: {describe.down(id)}")
-      }
       :change(change) => {
-        log(yard.now, step.text)  // This comes first, since a press's calls may be traced.
+        // The step is logged first, since a press's calls may be traced.
+        log(yard.now, describe.step(step.text, yard.blocked_by(change)))
         yard.apply(change)
       }
       :wait(span) => yard.run(span)

@@ -115,8 +115,14 @@ pub fn Yard.new(plan: Plan) -> Yard {
 
 pub fn Yard.stand(self, id: Id) -> edit Stand { @stands[id - 1] }
 
-// A change that's already in force, such as a second crash, does nothing.
+// Returns the scale that this change needs to be running, if that's down. Only a press needs one.
+pub fn Yard.blocked_by(self, change: Change) -> Id? {
+  if change is :press(id, _) and @stand(id).scale is none { id } else { none }
+}
+
+// A change that's blocked does nothing. Nor does one that's already in force, like a second crash.
 pub fn Yard.apply(edit self, change: Change) {
+  if @blocked_by(change) is not none { return }
   match change {
     :weigh(id, weight) => @stand(id).weight = weight
     :network(network) => @network = network
@@ -198,7 +204,7 @@ fn Yard.wake(edit self, timer: Timer) {
 
 fn Yard.press(edit self, id: Id, status: Status) {
   edit stand = @stand(id)
-  edit running = stand.scale else return
+  edit running = stand.scale else panic("a press on a down scale is blocked")
   stand.status = status
   for call in running.press(status, stand.weight) { @send(call) }
 }
