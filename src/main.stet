@@ -32,7 +32,7 @@ Storm is cli.Cli
 fn run(file: cli.File?, options: Run) -> u8 {
   bytes = io.reader_or_stdin(file?.path()).read_all() catch e { return io.report(2, "apiary: {e}") }
   source = bytes.utf8() else return io.report(2, "apiary: the script isn't UTF-8")
-  var parsed = script.parse(source.trim_prefix("\u{FEFF}")) catch mistake {
+  var parsed = script.parse(source) catch mistake {
     return io.report(2, "apiary: line {mistake.line_number}: {mistake.problem.message}")
   }
 

@@ -39,6 +39,17 @@ pub table Problem | message: LogLine {
 
 pub data Mistake { line_number: Int, problem: Problem }
 
+// A line that has a command. `code` is what comes before any comment.
+data Line { number: Int, code: Str }
+
+fn Line.words(self) -> List<Str> { @code.words().list() }
+
+fn Line.is_setup(self) -> Bool { @code.words().first() is some(command) and is_setup(command) }
+
+fn is_setup(command: Str) -> Bool { command is "hives" | "layout" | "link" | "silence" | "seed" }
+
+fn Line.mistake(self, problem: Problem) -> Mistake { Mistake { line_number: @number, problem } }
+
 data LayoutLine { line_number: Int, shape: Layout }
 
 // The setup lines that have been read so far.
@@ -51,54 +62,70 @@ data Draft {
 }
 
 pub fn parse(source: Str) -> Script uses nothing {
-  var draft = Draft {}, plan: Plan? = none, steps = List<Step>()
-  text = with_line_feeds(source)
+  text = normalized(source)
+  lines = command_lines(text)
+  setup_size = lines.find_where(line => not line.is_setup()) else lines.size
+
+  var draft = Draft.begin(lines.first())
+  for line in lines[1..setup_size] { draft.add(line) }
+  plan = draft.plan()
+
+  steps = lines[setup_size..].map(line => {
+    parse_step(line, plan) catch problem { fail line.mistake(problem) }
+  })
+
+  Script { plan, steps }
+}
+
+// Editors differ in how they save a file. This drops the byte order mark that some put first, and
+// turns each line ending into an LF, since `lines` doesn't take a lone CR for one.
+fn normalized(source: Str) -> Text {
+  source.trim_prefix("\u{FEFF}").replace("\r\n", "\n").replace("\r", "\n")
+}
+
+fn command_lines(text: Str) -> List<Line> {
+  var lines = List<Line>()
   for index, line in text.lines() {
-    line_number = index + 1
-    words = line.cut('#').0.words().list()
-    if words.is_empty() { continue }
-    if plan is none and not is_setup(words[0]) { plan = draft.plan(no_hives_line: line_number) }
-    {
-      if is_setup(words[0]) {
-        if plan is not none { fail Problem.late_setup }
-        draft.add(words, line_number)
-      } else {
-        action = parse_action(words, plan else panic("the first step set it"))
-        steps.push(Step { text: words.join(" "), action })
+    code = line.cut('#').0
+    if not code.trim().is_empty() { lines.push(Line { number: index + 1, code }) }
+  }
+
+  lines
+}
+
+// The first command has to add hives. Any other mistake in a setup line is reported before that.
+fn Draft.begin(first: Line?) -> Draft {
+  var draft = Draft {}
+  if first is some(line) and line.is_setup() { draft.add(line) }
+  if draft.weights.is_empty() {
+    fail Mistake { line_number: first?.number else 1, problem: :no_hives }
+  }
+
+  draft
+}
+
+fn Draft.add(edit self, line: Line) {
+  words = line.words()
+  {
+    match words {
+      ["hives", _, ..] => for word in words[1..] { @weights.push(parse_weight(word)) }
+      ["layout", ..] => {
+        @last_layout = LayoutLine { line_number: line.number, shape: parse_layout(words[1..]) }
       }
-    } catch problem {
-      fail Mistake { line_number, problem }
+      ["link", a, b] => @links.add(parse_link(a, b, @weights.size))
+      ["silence", span] => @silence = parse_silence(span)
+      ["seed", number] => @seed = number.to_u64() else fail Problem.bad_seed
+      else => fail Problem.unknown_command
     }
-  }
 
-  Script { plan: plan else draft.plan(no_hives_line: 1), steps }
+    if @weights.size > hive.max_id { fail Problem.too_many_hives }
+  } catch problem {
+    fail line.mistake(problem)
+  }
 }
 
-// Turns each line ending into an LF, since `lines` doesn't take a lone CR for one.
-fn with_line_feeds(source: Str) -> Text { source.replace("\r\n", "\n").replace("\r", "\n") }
-
-fn is_setup(command: Str) -> Bool { command is "hives" | "layout" | "link" | "silence" | "seed" }
-
-fn Draft.add(edit self, words: [Str], line_number: Int) {
-  match words {
-    ["hives", _, ..] => for word in words[1..] { @weights.push(parse_weight(word)) }
-    ["layout", ..] => @last_layout = LayoutLine { line_number, shape: parse_layout(words[1..]) }
-    ["link", a, b] => @links.add(parse_link(a, b, @weights.size))
-    ["silence", span] => @silence = parse_silence(span)
-    ["seed", number] => @seed = number.to_u64() else fail Problem.bad_seed
-    else => fail Problem.unknown_command
-  }
-
-  if @weights.is_empty() { fail Problem.no_hives }
-  if @weights.size > hive.max_id { fail Problem.too_many_hives }
-}
-
-// Judges the finished setup. `no_hives_line` is the line to blame if it's empty.
-fn Draft.plan(self, no_hives_line: Int) -> Plan {
-  if @weights.is_empty() {
-    fail Mistake { line_number: no_hives_line, problem: :no_hives }
-  }
-
+// Judges the finished setup.
+fn Draft.plan(self) -> Plan {
   links = match @last_layout {
     some(LayoutLine { line_number, shape }) => {
       if not shape.can_hold(@weights.size) {
@@ -111,6 +138,12 @@ fn Draft.plan(self, no_hives_line: Int) -> Plan {
   }
 
   Plan { weights: @weights, links, silence: @silence, seed: @seed }
+}
+
+fn parse_step(line: Line, plan: Plan) -> Step {
+  words = line.words()
+  if is_setup(words[0]) { fail Problem.late_setup }
+  Step { text: words.join(" "), action: parse_action(words, plan) }
 }
 
 fn parse_action(words: [Str], plan: Plan) -> Action {

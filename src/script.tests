@@ -52,6 +52,9 @@ test "each mistake is named" {
   expect problem_with(each("hives -1", "hives 0.0001", "weigh 1 1000000.001")) == :bad_weight
 }
 
+// Only ASCII spaces make a line blank, and only the script's start may have a byte order mark.
+expect problem_with(each("\u{A0}", "\u{FEFF}")) == :unknown_command
+
 expect problem_with(each("crash 0", "read 4", "link 1 4", "return one")) == :bad_id
 expect problem_with("{each("signout", "signin", "roll")} {each("0", "4", "-1", "two")}") == :bad_id
 expect problem_with("{each("signout", "signin", "roll")}{each("", " 1 2")}") == :unknown_command
