@@ -101,7 +101,7 @@ test "in the worst case, the silence that rule 1 asks for is enough, and a minut
   if silence > 1 { expect not is_always_counted(yard_size, silence - 1, spell) }
 }
 
-// These are the figures in NOTES.md, for 24 scales in a row, whose shortest round is 2.
+// These are the figures in README.md, for 24 scales in a row, whose shortest round is 2.
 expect is_timely(307, 24, 2, silence: 60) and not is_timely(308, 24, 2, silence: 60)
 expect is_timely(3 * hour, 24, 2, silence: 72 * 60)
 expect is_timely(108, hive.max_id, 1, silence: 1)
