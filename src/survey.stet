@@ -1,5 +1,4 @@
 // The table that sets what each scale shows beside the truth.
-import arrays
 import ./hive { Id, Kilograms, Weight }
 import ./runs { Runs }
 import ./scale { Scale }
@@ -27,7 +26,7 @@ pub fn write(yard: Yard, write_line: fn(Str)) {
   heading: Figures = ["scale", "hive kg", "shows", "truth"]
   rows = yard.stands.map(stand => figures(stand, truths))
 
-  var widths = arrays.map(heading, title => title.size)
+  var widths = heading.map(title => title.size)
   for row in rows {
     for column, figure in row { widths[column] = max(widths[column], figure.size) }
   }
