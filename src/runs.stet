@@ -29,13 +29,13 @@ pub fn Runs.is_empty(self) -> Bool { @runs.is_empty() }
 // Returns what's left once these ids are taken out.
 pub fn Runs.without(self, ids: [Id]) -> Runs {
   holes = ids.sorted()
-  var left = List<Run>()
+  var left = List<Run>(), passed = 0
   for run in @runs {
     var first: Int = run.first
-    for hole in holes[holes.partition_point(id => id < run.first)..] {
-      if hole > run.last { break }
+    while holes.get(passed) is some(hole) and hole <= run.last {
       if first < hole { left.push(Run { first, last: hole - 1 }) }
-      first = hole + 1
+      first = max(first, hole + 1)
+      passed += 1
     }
 
     if first <= run.last { left.push(Run { first, last: run.last }) }
@@ -64,3 +64,11 @@ Runs is Shown {
 expect "{Runs.of([7, 2, 1, 3, 10, 9])}" == "1-3,7,9-10"
 expect "{Runs.of([1, 2, 3, 5, 7, 8]).without([8, 2, 4, 5])}" == "1,3,7"
 expect Runs.of([hive.max_id]).without([hive.max_id]).is_empty()
+
+type FewIds = Int where 1 <= it <= 12
+
+test "taking ids out leaves the runs of the rest" (picked: List<FewIds>, holes: List<FewIds>) {
+  ids = Set<Id>.of(picked.map(id => Id(id))).keys()
+  taken = holes.map(id => Id(id))
+  expect Runs.of(ids).without(taken) == Runs.of(ids.filter(id => not taken.has(id)))
+}
